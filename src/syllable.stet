@@ -1,0 +1,81 @@
+// Splits a syllable into its parts, and decides which vowel carries its tone.
+
+import ./letters { Letter, Tone, has_shape, is_vowel, lower, tone_of, with_tone, without_tone }
+
+// The conventions differ only on oa, oe and uy at the end of a syllable. The traditional one writes
+// hòa, khỏe and thúy, and the modern one writes hoà, khoẻ and thuý.
+pub type Convention = traditional | modern
+
+// A syllable, or the start of one, which the tables may or may not allow. The tone belongs to the
+// whole of it, and only gets a place when it's written, so there's nowhere to keep a second mark.
+pub data Syllable { letters: List<Letter>, tone: Tone }
+  where tone == :level or letters.any(letter => is_vowel(letter))
+
+// The parts keep their capitals and shapes, and have no tone mark.
+pub data Parts { onset: Text, vowels: Text, ending: Text, tone: Tone }
+
+// Reads a word in composed form, wherever its mark is. Returns none if it has a second tone mark,
+// or anything but letters.
+pub fn read(word: [Char]) -> Syllable? {
+  var found = List<Letter>(), tone = Tone.level
+  for c in word {
+    found.push(try Letter.of(without_tone(c)))
+    if tone_of(c) != :level {
+      if tone != :level { return none }
+      tone = tone_of(c)
+    }
+  }
+
+  Syllable { letters: found, tone }
+}
+
+pub fn Syllable.write(self, convention: Convention) -> List<Char> {
+  var word: List<Char> = @letters.map(letter => Char(letter))
+  if @tone != :level {
+    at = tone_position(@letters, convention)
+    word[at] = with_tone(@letters[at], @tone)
+  }
+
+  word
+}
+
+pub fn Syllable.parts(self) -> Parts {
+  (start, end) = vowel_span(@letters)
+  Parts {
+    onset: Text.from_chars(@letters[..start]),
+    vowels: Text.from_chars(@letters[start..end]),
+    ending: Text.from_chars(@letters[end..]),
+    tone: @tone,
+  }
+}
+
+// Returns where the vowels start and end.
+fn vowel_span(word: [Letter]) -> (Size, Size) {
+  first = word.find_where(letter => is_vowel(letter)) else return (word.size, word.size)
+  start = if onset_has_vowel(word) { 2 } else { first }
+  length = word[start..].find_where(letter => not is_vowel(letter)) else (word.size - start)
+  (start, start + length)
+}
+
+// The u of qu and the i of gi belong to the onset, unless there's no other vowel, as in gì and gìn.
+fn onset_has_vowel(word: [Letter]) -> Bool {
+  word.size > 2
+    and is_vowel(word[2])
+    and (lower(word[0]), lower(word[1])) is ('q', 'u') | ('g', 'i')
+}
+
+fn tone_position(word: [Letter], convention: Convention) -> Size {
+  require word.any(letter => is_vowel(letter))
+
+  (start, end) = vowel_span(word)
+  vowels = word[start..end]
+
+  // Taking the last shaped vowel puts the mark on the ơ of ươ.
+  if vowels.find_last_where(vowel => has_shape(vowel)) is some(at) { return start + at }
+  if end < word.size or vowels.size == 1 { return end - 1 }
+  if convention == :modern and is_disputed(vowels) { end - 1 } else { end - 2 }
+}
+
+fn is_disputed(vowels: [Letter]) -> Bool {
+  vowels.size == 2 and (lower(vowels[0]), lower(vowels[1])) is ('o', 'a' | 'e') | ('u', 'y')
+}
