@@ -1,0 +1,139 @@
+// The user's tables of syllable parts, which decide what counts as a syllable.
+
+import unicode
+import ./letters { Letter, Tone, is_consonant, is_vowel, lower }
+import ./syllable { Syllable }
+
+// An opening consonant, or "" to allow syllables without one.
+pub data Onset {
+  letters: Text,
+  // The vowels that may come next, such as "eêi" for gh. Any vowel may, if this is none.
+  before: Text? = none,
+}
+
+// A vowel or a run of vowels. The same letters may have several rows.
+pub data Vowels {
+  letters: Text,
+  // The endings that may follow, with "" if the syllable may stop here.
+  endings: List<Text>,
+  // The onsets that may come first. Any onset may, if this is none.
+  after: List<Text>? = none,
+}
+
+// A final consonant, or "" to allow syllables without one.
+pub data Ending { letters: Text, tones: List<Tone> = Tone.all }
+
+// Each case holds the entry that's at fault.
+pub type TableError =
+  | bad_onset(Text)
+  | bad_vowels(Text)
+  | bad_ending(Text)
+  | unlisted_onset(Text)
+  | unlisted_ending(Text)
+
+TableError is Shown {
+  fn text(self) -> Text {
+    match self {
+      :bad_onset(entry) => "the onset \"{entry}\" has to be consonants, qu or gi"
+      :bad_vowels(entry) => "\"{entry}\" has to be one or more vowels without a tone mark"
+      :bad_ending(entry) => "the ending \"{entry}\" has to be consonants"
+      :unlisted_onset(entry) => "\"{entry}\" isn't in the table of onsets"
+      :unlisted_ending(entry) => "\"{entry}\" isn't in the table of endings"
+    }
+  }
+}
+
+// Letters in lower case.
+type Spelling = List<Letter>
+
+// Whole spellings are kept, and not their parts, because the parts of giếng share a letter: it's
+// allowed as g + iê + ng, though its onset is gi.
+pub type Tables { tones: Map<Spelling, List<Tone>> }
+
+pub fn Tables.new(onsets: [Onset], vowels: [Vowels], endings: [Ending]) -> Tables {
+  check_entries(onsets, vowels, endings)
+
+  var tables = Tables { tones: Map() }
+  for row in vowels {
+    middle = vowel_spelling(row.letters)
+    starts = onsets_before(row, onsets)
+    for ending in endings.filter(ending => row.endings.has(ending.letters)) {
+      end = ending_spelling(ending.letters)
+      for start in starts { tables.add(start + middle + end, ending.tones) }
+    }
+  }
+
+  tables
+}
+
+pub fn Tables.allows(self, syllable: Syllable) -> Bool {
+  @tones.get(lowered(syllable.letters)) is some(tones) and tones.has(syllable.tone)
+}
+
+// Reads a word in composed form, if it's a valid syllable.
+pub fn Tables.recognize(self, word: [Char]) -> Syllable? {
+  found = try syllable.read(word)
+  if @allows(found) { found } else { none }
+}
+
+fn Tables.add(edit self, spelling: Spelling, tones: [Tone]) {
+  for tone in tones { @tones.get_or_insert(spelling, []).push_unique(tone) }
+}
+
+fn check_entries(onsets: [Onset], vowels: [Vowels], endings: [Ending]) {
+  for onset in onsets {
+    _ = onset_spelling(onset.letters)
+    if onset.before is some(next) { _ = vowel_spelling(next) }
+  }
+
+  for ending in endings { _ = ending_spelling(ending.letters) }
+
+  // A misspelled reference would otherwise drop its syllables silently.
+  for row in vowels {
+    for name in row.after else [] {
+      if not onsets.any(onset => onset.letters == name) { fail TableError.unlisted_onset(name) }
+    }
+
+    for name in row.endings {
+      if not endings.any(ending => ending.letters == name) { fail TableError.unlisted_ending(name) }
+    }
+  }
+}
+
+fn onsets_before(row: Vowels, onsets: [Onset]) -> List<Spelling> {
+  first_vowel = vowel_spelling(row.letters)[0]
+  var found = List<Spelling>()
+  for onset in onsets {
+    if onset.before is some(next) and not vowel_spelling(next).has(first_vowel) { continue }
+    if row.after is some(names) and not names.has(onset.letters) { continue }
+    found.push(onset_spelling(onset.letters))
+  }
+
+  found
+}
+
+fn onset_spelling(entry: Str) -> Spelling {
+  found = spell(entry) else fail TableError.bad_onset(entry)
+  if found is ['q', 'u'] | ['g', 'i'] or found.all(letter => is_consonant(letter)) { return found }
+  fail TableError.bad_onset(entry)
+}
+
+fn vowel_spelling(entry: Str) -> Spelling {
+  found = spell(entry) else fail TableError.bad_vowels(entry)
+  if not found.is_empty() and found.all(letter => is_vowel(letter)) { return found }
+  fail TableError.bad_vowels(entry)
+}
+
+fn ending_spelling(entry: Str) -> Spelling {
+  found = spell(entry) else fail TableError.bad_ending(entry)
+  if found.all(letter => is_consonant(letter)) { return found }
+  fail TableError.bad_ending(entry)
+}
+
+fn spell(entry: Str) -> Spelling? {
+  var spelling = List<Letter>()
+  for c in unicode.nfc(entry).chars { spelling.push(lower(try Letter.of(c))) }
+  spelling
+}
+
+fn lowered(word: [Letter]) -> Spelling { word.map(letter => lower(letter)) }
