@@ -3,5 +3,30 @@
 pub module
 
 import ./src/letters
+import ./src/normalizing
+import ./src/standard
+import ./src/syllable
+import ./src/tables
 
 pub type Tone = letters.Tone
+pub type Convention = syllable.Convention
+pub type Parts = syllable.Parts
+
+pub type Tables = tables.Tables
+pub type Onset = tables.Onset
+pub type Vowels = tables.Vowels
+pub type Ending = tables.Ending
+pub type TableError = tables.TableError
+
+// The tables of standard spelling, and the rows that they're made from, for those who want to add
+// their own.
+pub const standard_tables: Tables = standard.standard_tables
+pub const standard_onsets: List<Onset> = standard.standard_onsets
+pub const standard_vowels: List<Vowels> = standard.standard_vowels
+pub const standard_endings: List<Ending> = standard.standard_endings
+
+// Returns the text in composed form (NFC), with each syllable's mark where the convention puts it.
+// Words that aren't valid syllables keep their marks where they are.
+pub fn normalize(text: Str, convention: Convention, valid: Tables = standard_tables) -> Text {
+  normalizing.normalize(text, convention, valid)
+}

@@ -2,7 +2,7 @@
 
 import unicode
 import ./letters { Letter, Tone, is_consonant, is_vowel, lower }
-import ./syllable { Syllable }
+import ./syllable { Parts, Syllable }
 
 // An opening consonant, or "" to allow syllables without one.
 pub data Onset {
@@ -50,7 +50,7 @@ type Spelling = List<Letter>
 // allowed as g + iê + ng, though its onset is gi.
 pub type Tables { tones: Map<Spelling, List<Tone>> }
 
-pub fn Tables.new(onsets: [Onset], vowels: [Vowels], endings: [Ending]) -> Tables {
+pub fn Tables.new(onsets: [Onset], vowels: [Vowels], endings: [Ending]) -> Tables fails TableError {
   check_entries(onsets, vowels, endings)
 
   var tables = Tables { tones: Map() }
@@ -66,12 +66,18 @@ pub fn Tables.new(onsets: [Onset], vowels: [Vowels], endings: [Ending]) -> Table
   tables
 }
 
-pub fn Tables.allows(self, syllable: Syllable) -> Bool {
+// Returns the parts of one syllable, or none if the word isn't a valid syllable.
+pub fn Tables.split(self, word: Str) -> Parts? {
+  found = try @recognize(unicode.nfc(word).char_list())
+  found.parts()
+}
+
+internal fn Tables.allows(self, syllable: Syllable) -> Bool {
   @tones.get(lowered(syllable.letters)) is some(tones) and tones.has(syllable.tone)
 }
 
 // Reads a word in composed form, if it's a valid syllable.
-pub fn Tables.recognize(self, word: [Char]) -> Syllable? {
+internal fn Tables.recognize(self, word: [Char]) -> Syllable? {
   found = try syllable.read(word)
   if @allows(found) { found } else { none }
 }
