@@ -4,6 +4,7 @@ pub module
 
 import ./src/letters
 import ./src/normalizing
+import ./src/scheme
 import ./src/standard
 import ./src/syllable
 import ./src/tables
@@ -17,6 +18,13 @@ pub type Onset = tables.Onset
 pub type Vowels = tables.Vowels
 pub type Ending = tables.Ending
 pub type TableError = tables.TableError
+
+pub type Scheme = scheme.Scheme
+pub type SchemeError = scheme.SchemeError
+
+// The two common key schemes. For "Việt", Telex types "Vieetj" and VNI types "Vie6t5".
+pub const telex: Scheme = scheme.telex
+pub const vni: Scheme = scheme.vni
 
 // The tables of standard spelling, and the rows that they're made from, for those who want to add
 // their own.

@@ -1,0 +1,120 @@
+// The user's key scheme, which says what each extra letter or digit stands for.
+
+import ./letters { Letter, Tone, has_shape, lower, without_shape }
+
+pub type SchemeError =
+  | bad_key(Char)
+  | not_shaped(Char)
+  | ambiguous_key(Char)
+  | missing_tone(Tone)
+  | missing_letter(Char)
+
+SchemeError is Shown {
+  fn text(self) -> Text {
+    match self {
+      :bad_key(key) => "the key '{key}' has to be an ASCII letter or digit"
+      :not_shaped(c) => "'{c}' has to be one of {shaped_letters}"
+      :ambiguous_key(key) => "the key '{key}' has two meanings that can't be told apart"
+      :missing_tone(tone) => "no key types the {tone.name} tone"
+      :missing_letter(c) => "no key types '{c}'"
+    }
+  }
+}
+
+const shaped_letters = "ăâđêôơư"
+
+// Keys and letters are kept in lower case.
+pub type Scheme {
+  tones: List<(Char, Tone)>,
+  shapes: List<(Char, Letter)>,
+  shortcuts: List<(Char, Letter)>,
+}
+
+// Each pair is a key and what it types.
+// - A tone key sets the syllable's tone. One for :level removes the mark.
+// - A shape key changes a letter that's already there, so ('w', 'ă') turns an a into ă.
+// - A shortcut types a whole letter, where the key has nothing to change.
+pub fn Scheme.new(
+  tones: [(Char, Tone)],
+  shapes: [(Char, Char)],
+  shortcuts: [(Char, Char)] = [],
+) -> Scheme fails SchemeError {
+  scheme = Scheme {
+    tones: tones.map(((key, tone)) => (checked_key(key), tone)),
+    shapes: shapes.map(((key, c)) => (checked_key(key), checked_letter(c))),
+    shortcuts: shortcuts.map(((key, c)) => (checked_key(key), checked_letter(c))),
+  }
+
+  if scheme.ambiguous_key() is some(key) { fail :ambiguous_key(key) }
+  scheme.check_is_complete()
+  scheme
+}
+
+internal fn Scheme.tone_for(self, key: Char) -> Tone? { meaning(@tones, key) }
+
+internal fn Scheme.shortcut_for(self, key: Char) -> Letter? { meaning(@shortcuts, key) }
+
+// Returns the shaped letter, in lower case, that a key makes of this letter.
+internal fn Scheme.shape_for(self, key: Char, letter: Letter) -> Letter? {
+  base = without_shape(lower(letter))
+  @shapes.first_where(
+    ((bound, shaped)) => bound == key.lower_ascii() and without_shape(shaped) == base
+  )?.1
+}
+
+fn meaning<T: Plain>(bindings: [(Char, T)], key: Char) -> T? {
+  bindings.first_where(((bound, _)) => bound == key.lower_ascii())?.1
+}
+
+// Finds a key with a meaning that another of its meanings would hide.
+fn Scheme.ambiguous_key(self) -> Char? {
+  for (key, tone) in @tones {
+    if @tone_for(key) != tone { return key }
+  }
+
+  for (key, shaped) in @shapes {
+    if @tone_for(key) is not none or @shape_for(key, shaped) != shaped { return key }
+  }
+
+  for (key, letter) in @shortcuts {
+    if @tone_for(key) is not none or @shortcut_for(key) != letter { return key }
+  }
+
+  none
+}
+
+// Without a key for every mark, ordinary text couldn't be turned back into keystrokes.
+fn Scheme.check_is_complete(self) fails SchemeError {
+  for tone in Tone.all {
+    if tone != :level and not @tones.any(((_, bound)) => bound == tone) { fail :missing_tone(tone) }
+  }
+
+  for c in shaped_letters.chars {
+    if not (@shapes + @shortcuts).any(((_, bound)) => bound == c) { fail :missing_letter(c) }
+  }
+}
+
+// Any other character ends a word, so it would never get to act as a key.
+fn checked_key(key: Char) -> Char fails SchemeError {
+  if key is 'a'..='z' | 'A'..='Z' | '0'..='9' { key.lower_ascii() } else { fail :bad_key(key) }
+}
+
+fn checked_letter(c: Char) -> Letter fails SchemeError {
+  if Letter.of(c) is some(letter) and has_shape(letter) { return lower(letter) }
+  fail :not_shaped(c)
+}
+
+pub const telex: Scheme = Scheme.new(
+  tones: [('s', :acute), ('f', :grave), ('r', :hook), ('x', :tilde), ('j', :dot), ('z', :level)],
+  shapes: [('a', 'â'), ('e', 'ê'), ('o', 'ô'), ('w', 'ă'), ('w', 'ơ'), ('w', 'ư'), ('d', 'đ')],
+  shortcuts: [('w', 'ư')],
+) catch e {
+  panic("{e}")
+}
+
+pub const vni: Scheme = Scheme.new(
+  tones: [('1', :acute), ('2', :grave), ('3', :hook), ('4', :tilde), ('5', :dot), ('0', :level)],
+  shapes: [('6', 'â'), ('6', 'ê'), ('6', 'ô'), ('7', 'ơ'), ('7', 'ư'), ('8', 'ă'), ('9', 'đ')],
+) catch e {
+  panic("{e}")
+}
