@@ -2,6 +2,7 @@
 
 pub module
 
+import ./src/keyboard
 import ./src/letters
 import ./src/normalizing
 import ./src/scheme
@@ -19,6 +20,7 @@ pub type Vowels = tables.Vowels
 pub type Ending = tables.Ending
 pub type TableError = tables.TableError
 
+pub type Keyboard = keyboard.Keyboard
 pub type Scheme = scheme.Scheme
 pub type SchemeError = scheme.SchemeError
 

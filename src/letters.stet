@@ -145,3 +145,8 @@ pub table upper(letter: Letter) -> Letter {
 }
 
 pub fn is_upper(letter: Letter) -> Bool { lower(letter) != letter }
+
+// Returns a letter in the same case as the model.
+pub fn in_case_of(model: Letter, letter: Letter) -> Letter {
+  if is_upper(model) { upper(letter) } else { lower(letter) }
+}

@@ -1,7 +1,7 @@
 // The user's tables of syllable parts, which decide what counts as a syllable.
 
 import unicode
-import ./letters { Letter, Tone, is_consonant, is_vowel, lower }
+import ./letters { Letter, Tone, has_shape, is_consonant, is_vowel, lower, without_shape }
 import ./syllable { Parts, Syllable }
 
 // An opening consonant, or "" to allow syllables without one.
@@ -46,14 +46,18 @@ TableError is Shown {
 // Letters in lower case.
 type Spelling = List<Letter>
 
-// Whole spellings are kept, and not their parts, because the parts of giếng share a letter: it's
-// allowed as g + iê + ng, though its onset is gi.
-pub type Tables { tones: Map<Spelling, List<Tone>> }
+pub type Tables {
+  // Whole spellings are kept, and not their parts, because the parts of giếng share a letter: it's
+  // allowed as g + iê + ng, though its onset is gi.
+  tones: Map<Spelling, List<Tone>>,
+  // Each way that a valid spelling begins, filed under its letters without their shapes.
+  beginnings: Map<Spelling, List<Spelling>>,
+}
 
 pub fn Tables.new(onsets: [Onset], vowels: [Vowels], endings: [Ending]) -> Tables fails TableError {
   check_entries(onsets, vowels, endings)
 
-  var tables = Tables { tones: Map() }
+  var tables = Tables { tones: Map(), beginnings: Map() }
   for row in vowels {
     middle = vowel_spelling(row.letters)
     starts = onsets_before(row, onsets)
@@ -82,8 +86,27 @@ internal fn Tables.recognize(self, word: [Char]) -> Syllable? {
   if @allows(found) { found } else { none }
 }
 
+// Whether more letters and shapes could turn these letters into a valid spelling.
+internal fn Tables.can_begin(self, word: [Letter]) -> Bool {
+  typed = lowered(word)
+  candidates = @beginnings.get(unshaped(typed)) else return false
+  candidates.any(candidate => can_be_shaped_into(typed, candidate))
+}
+
+// The two have the same letters, apart from their shapes.
+fn can_be_shaped_into(typed: [Letter], goal: [Letter]) -> Bool {
+  for at, letter in typed {
+    if has_shape(letter) and letter != goal[at] { return false }
+  }
+
+  true
+}
+
 fn Tables.add(edit self, spelling: Spelling, tones: [Tone]) {
   for tone in tones { @tones.get_or_insert(spelling, []).push_unique(tone) }
+  for size in 1..=spelling.size {
+    @beginnings.get_or_insert(unshaped(spelling[..size]), []).push_unique(spelling[..size])
+  }
 }
 
 fn check_entries(onsets: [Onset], vowels: [Vowels], endings: [Ending]) {
@@ -143,3 +166,5 @@ fn spell(entry: Str) -> Spelling? {
 }
 
 fn lowered(word: [Letter]) -> Spelling { word.map(letter => lower(letter)) }
+
+fn unshaped(word: [Letter]) -> Spelling { word.map(letter => without_shape(letter)) }

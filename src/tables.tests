@@ -51,3 +51,10 @@ test "a reference to a missing entry is refused" {
   after_qu = Vowels { ..open_a, after: ["qu"] }
   expect Tables.new([no_onset], [after_qu], [no_ending]) fails :unlisted_onset("qu")
 }
+
+fn Tables.begins(self, word: Str) -> Bool { @can_begin(word.char_list().map(c => Letter(c))) }
+
+test "a beginning may lack letters and shapes, but can't have wrong ones" {
+  expect small_tables().begins(each("g", "Gh", "ghe", "ghê", "tet"))
+  expect not small_tables().begins(each("h", "gha", "ghet", "tâ", "tatt"))
+}
