@@ -2,6 +2,7 @@
 
 pub module
 
+import ./src/composer
 import ./src/keyboard
 import ./src/letters
 import ./src/normalizing
@@ -21,6 +22,7 @@ pub type Ending = tables.Ending
 pub type TableError = tables.TableError
 
 pub type Keyboard = keyboard.Keyboard
+pub type Composer = composer.Composer
 pub type Scheme = scheme.Scheme
 pub type SchemeError = scheme.SchemeError
 
