@@ -11,7 +11,7 @@ pub data Keyboard { scheme: Scheme, convention: Convention, tables: Tables = sta
 
 // Converts each word whose keys form a valid syllable. All else comes out exactly as it was typed.
 pub fn Keyboard.compose(self, keys: Str) -> Text {
-  replace_words(keys, (word, _) => Text.from_chars(@compose_word(word.char_list())))
+  replace_words(keys, word => Text.from_chars(@compose_word(word.char_list())))
 }
 
 internal fn Keyboard.compose_word(self, keys: [Char]) -> List<Char> {

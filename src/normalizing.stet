@@ -6,7 +6,7 @@ import ./tables { Tables }
 import ./words { replace_words }
 
 pub fn normalize(text: Str, convention: Convention, tables: Tables) -> Text {
-  replace_words(unicode.nfc(text), (word, _) => {
+  replace_words(unicode.nfc(text), word => {
     Text.from_chars(normalize_word(word.char_list(), convention, tables))
   })
 }

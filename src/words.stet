@@ -10,16 +10,16 @@ pub fn is_in_word(c: Char) -> Bool {
     or unicode.category(c) is :nonspacing_mark | :spacing_mark | :enclosing_mark
 }
 
-// Replaces each word, and keeps what's between them. The closure also gets the word's byte offset.
-pub fn replace_words<E>(text: Str, replacement: fn(Str, Size) -> Text fails E) -> Text fails E {
+// Replaces each word, and keeps what's between them.
+pub fn replace_words<E>(text: Str, replacement: fn(Str) -> Text fails E) -> Text fails E {
   var output = "", start = 0
   for (at, c) in unicode.char_indices(text) {
     if is_in_word(c) { continue }
-    if start < at { output.add(replacement(text[start..at], start)) }
+    if start < at { output.add(replacement(text[start..at])) }
     output.push_char(c)
     start = at + c.utf8_size()
   }
 
-  if start < text.size { output.add(replacement(text[start..], start)) }
+  if start < text.size { output.add(replacement(text[start..])) }
   output
 }
