@@ -22,6 +22,7 @@ pub type Ending = tables.Ending
 pub type TableError = tables.TableError
 
 pub type Keyboard = keyboard.Keyboard
+pub type Untypable = keyboard.Untypable
 pub type Composer = composer.Composer
 pub type Scheme = scheme.Scheme
 pub type SchemeError = scheme.SchemeError

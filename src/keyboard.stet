@@ -1,7 +1,10 @@
-// Turns keystrokes into text.
+// Turns keystrokes into text, and text back into keystrokes.
 
+import unicode
 import ./drafts
+import ./normalizing { normalize_word }
 import ./scheme { Scheme }
+import ./spelling
 import ./standard { standard_tables }
 import ./syllable { Convention, Syllable }
 import ./tables { Tables }
@@ -9,9 +12,42 @@ import ./words { replace_words }
 
 pub data Keyboard { scheme: Scheme, convention: Convention, tables: Tables = standard_tables }
 
+// A word that the keyboard would turn into another, as Telex turns "as" into "á".
+pub data Untypable { word: Text }
+
+Untypable is Shown {
+  fn text(self) -> Text { "\"{@word}\" can't be typed with this key scheme" }
+}
+
 // Converts each word whose keys form a valid syllable. All else comes out exactly as it was typed.
 pub fn Keyboard.compose(self, keys: Str) -> Text {
   replace_words(keys, word => Text.from_chars(@compose_word(word.char_list())))
+}
+
+// Returns keys that compose to this text, as normalized for the keyboard's convention. A word that
+// isn't a valid syllable is its own keys, so it keeps any accents.
+pub fn Keyboard.keystrokes(self, text: Str) -> Text fails Untypable {
+  replace_words(unicode.nfc(text), word => {
+    Text.from_chars(@keys_for(word.char_list()) else fail Untypable { word })
+  })
+}
+
+// Like keystrokes, but leaves an untypable word as it is, though typing it gives something else.
+pub fn Keyboard.keystrokes_lossy(self, text: Str) -> Text {
+  replace_words(unicode.nfc(text), word => {
+    keys = @keys_for(word.char_list()) else return word
+    Text.from_chars(keys)
+  })
+}
+
+// A user's scheme and tables can clash in many ways, so the keys are tried before they're returned.
+fn Keyboard.keys_for(self, word: [Char]) -> List<Char>? {
+  keys = match @tables.recognize(word) {
+    some(found) => spelling.keys_for(found, @scheme, @tables)
+    none => copy word
+  }
+
+  if @compose_word(keys) == normalize_word(word, @convention, @tables) { keys } else { none }
 }
 
 internal fn Keyboard.compose_word(self, keys: [Char]) -> List<Char> {

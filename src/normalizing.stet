@@ -11,7 +11,7 @@ pub fn normalize(text: Str, convention: Convention, tables: Tables) -> Text {
   })
 }
 
-fn normalize_word(word: [Char], convention: Convention, tables: Tables) -> List<Char> {
+pub fn normalize_word(word: [Char], convention: Convention, tables: Tables) -> List<Char> {
   found = tables.recognize(word) else return word
   found.write(convention)
 }

@@ -62,6 +62,19 @@ internal fn Scheme.shape_for(self, key: Char, letter: Letter) -> Letter? {
   )?.1
 }
 
+// Where several keys would do, these three return the first that the user listed.
+internal fn Scheme.tone_key(self, tone: Tone) -> Char? { key_for(@tones, tone) }
+
+internal fn Scheme.shape_key(self, letter: Letter) -> Char? { key_for(@shapes, lower(letter)) }
+
+internal fn Scheme.shortcut_key(self, letter: Letter) -> Char? {
+  key_for(@shortcuts, lower(letter))
+}
+
+fn key_for<T: Plain + Equal>(bindings: [(Char, T)], wanted: T) -> Char? {
+  bindings.first_where(((_, bound)) => bound == wanted)?.0
+}
+
 fn meaning<T: Plain>(bindings: [(Char, T)], key: Char) -> T? {
   bindings.first_where(((bound, _)) => bound == key.lower_ascii())?.1
 }
@@ -86,11 +99,13 @@ fn Scheme.ambiguous_key(self) -> Char? {
 // Without a key for every mark, ordinary text couldn't be turned back into keystrokes.
 fn Scheme.check_is_complete(self) fails SchemeError {
   for tone in Tone.all {
-    if tone != :level and not @tones.any(((_, bound)) => bound == tone) { fail :missing_tone(tone) }
+    if tone != :level and @tone_key(tone) is none { fail :missing_tone(tone) }
   }
 
   for c in shaped_letters.chars {
-    if not (@shapes + @shortcuts).any(((_, bound)) => bound == c) { fail :missing_letter(c) }
+    if @shape_key(Letter(c)) is none and @shortcut_key(Letter(c)) is none {
+      fail :missing_letter(c)
+    }
   }
 }
 

@@ -1,0 +1,39 @@
+// Proposes the keys for a syllable.
+
+import ./drafts
+import ./letters { Letter, has_shape, is_upper, without_shape }
+import ./scheme { Scheme }
+import ./syllable { Syllable }
+import ./tables { Tables }
+
+// Each shape's key follows its letter, and the tone's key comes last. Those keys are capitals if
+// the whole syllable is, as they would be with caps lock on.
+pub fn keys_for(goal: Syllable, scheme: Scheme, tables: Tables) -> List<Char> {
+  has_caps_lock = goal.letters.all(letter => is_upper(letter))
+  var keys = List<Char>()
+  for at, letter in goal.letters {
+    key = first_key(letter, scheme)
+    keys.push(key)
+
+    // If the key was taken for a mark, as the second o of xoong is, repeating it makes it a letter.
+    if drafts.from_keys(keys, scheme, tables)?.letters.size != at + 1 { keys.push(key) }
+    if scheme.shape_key(letter) is some(shape) { keys.push(cased(shape, has_caps_lock)) }
+  }
+
+  if goal.tone != :level {
+    tone = scheme.tone_key(goal.tone) else panic("every scheme has a key for each mark")
+    keys.push(cased(tone, has_caps_lock))
+  }
+
+  keys
+}
+
+fn first_key(letter: Letter, scheme: Scheme) -> Char {
+  if not has_shape(letter) or scheme.shape_key(letter) is not none { return without_shape(letter) }
+  key = scheme.shortcut_key(letter) else panic("every scheme has a key for each shaped letter")
+  cased(key, is_upper(letter))
+}
+
+fn cased(key: Char, is_capital: Bool) -> Char {
+  if is_capital { key.upper_ascii() } else { key }
+}
