@@ -40,6 +40,6 @@ pub const standard_endings: List<Ending> = standard.standard_endings
 
 // Returns the text in composed form (NFC), with each syllable's mark where the convention puts it.
 // Words that aren't valid syllables keep their marks where they are.
-pub fn normalize(text: Str, convention: Convention, valid: Tables = standard_tables) -> Text {
+pub fn normalize(text: Str, convention: Convention, valid: Tables) -> Text {
   normalizing.normalize(text, convention, valid)
 }

@@ -29,7 +29,7 @@ fn readings(draft: Syllable, key: Char, scheme: Scheme) -> List<Syllable> {
 
   if scheme.shortcut_for(key) is some(letter) {
     cased = if Letter.of(key) is some(model) { in_case_of(model, letter) } else { letter }
-    found.push(Syllable { ..draft, letters: draft.letters + [cased] })
+    found.push(Syllable { ..draft, letters: copy draft.letters + [cased] })
   }
 
   if with_letter(draft, key) is some(reading) { found.push(reading) }
@@ -40,7 +40,7 @@ fn with_mark_added(draft: Syllable, key: Char, scheme: Scheme) -> List<Syllable>
   var found = List<Syllable>()
   has_vowel = draft.letters.any(letter => is_vowel(letter))
   if scheme.tone_for(key) is some(tone) and tone != draft.tone and has_vowel {
-    found.push(Syllable { ..draft, tone })
+    found.push(Syllable { ..copy draft, tone })
   }
 
   for at, letter in reverse draft.letters {
@@ -54,7 +54,7 @@ fn with_mark_added(draft: Syllable, key: Char, scheme: Scheme) -> List<Syllable>
 
 fn with_mark_removed(draft: Syllable, key: Char, scheme: Scheme) -> List<Syllable> {
   var found = List<Syllable>()
-  if scheme.tone_for(key) == draft.tone { found.push(Syllable { ..draft, tone: :level }) }
+  if scheme.tone_for(key) == draft.tone { found.push(Syllable { ..copy draft, tone: :level }) }
   for at, letter in reverse draft.letters {
     if scheme.shape_for(key, letter) == lower(letter) {
       found.push(reshaped(draft, at, without_shape(letter)))
@@ -68,7 +68,7 @@ fn with_mark_removed(draft: Syllable, key: Char, scheme: Scheme) -> List<Syllabl
 fn with_letter(draft: Syllable, key: Char) -> Syllable? {
   letter = try Letter.of(without_tone(key))
   tone = if tone_of(key) == :level { draft.tone } else { tone_of(key) }
-  Syllable { letters: draft.letters + [letter], tone }
+  Syllable { letters: copy draft.letters + [letter], tone }
 }
 
 fn reshaped(draft: Syllable, at: Size, shaped: Letter) -> Syllable {

@@ -63,7 +63,7 @@ pub fn Tables.new(onsets: [Onset], vowels: [Vowels], endings: [Ending]) -> Table
     starts = onsets_before(row, onsets)
     for ending in endings.filter(ending => row.endings.has(ending.letters)) {
       end = ending_spelling(ending.letters)
-      for start in starts { tables.add(start + middle + end, ending.tones) }
+      for start in starts { tables.add(start + copy middle + copy end, ending.tones) }
     }
   }
 

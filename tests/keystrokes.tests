@@ -43,6 +43,6 @@ test "keystrokes bring the text back" (picks: List<u8>, is_telex: Bool, conventi
     return
   }
 
-  expect keyboard.compose(keys) == normalize(text, convention)
+  expect keyboard.compose(keys) == normalize(text, convention, keyboard.tables)
   expect keyboard.keystrokes_lossy(text) == keys
 }

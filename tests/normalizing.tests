@@ -1,18 +1,23 @@
 import unicode
 import viettone { Convention, Ending, Onset, Parts, Tables, Vowels, normalize, standard_tables }
 
-expect normalize("Hòa bình, sức khỏe: THÚY!", :modern) == "Hoà bình, sức khoẻ: THUÝ!"
-expect normalize("Hoà bình, sức khoẻ: THUÝ!", :traditional) == "Hòa bình, sức khỏe: THÚY!"
-expect normalize("qúa hòan tòan", :traditional) == "quá hoàn toàn"
-expect normalize("", :modern) == ""
+expect normalize("Hòa bình, sức khỏe: THÚY!", :modern, standard_tables)
+  == "Hoà bình, sức khoẻ: THUÝ!"
+
+expect normalize("Hoà bình, sức khoẻ: THUÝ!", :traditional, standard_tables)
+  == "Hòa bình, sức khỏe: THÚY!"
+
+expect normalize("qúa hòan tòan", :traditional, standard_tables) == "quá hoàn toàn"
+expect normalize("", :modern, standard_tables) == ""
 
 test "decomposed text is composed" {
-  expect normalize("ho\u{300}a Vie\u{323}\u{302}t cafe\u{301}", :modern) == "hoà Việt café"
+  expect normalize("ho\u{300}a Vie\u{323}\u{302}t cafe\u{301}", :modern, standard_tables)
+    == "hoà Việt café"
 }
 
 test "a word that isn't a syllable keeps its marks" {
   text = "país Málaga hóàn hòa1 hòahòa hòa\u{308} hòac"
-  expect normalize(text, each(Convention.all)) == unicode.nfc(text)
+  expect normalize(text, each(Convention.all), standard_tables) == unicode.nfc(text)
 }
 
 test "only the user's syllables are normalized" {
@@ -53,9 +58,11 @@ fn letters_and_tones(text: Str) -> List<(List<Char>, List<Char>)> {
 
 test "changing convention changes no word's letters or tones" (picks: List<u8>, to: Convention) {
   text = picks.map(pick => fragments[Int(pick) % fragments.size]).join("")
-  normal = normalize(text, to)
+  normal = normalize(text, to, standard_tables)
   expect letters_and_tones(normal) == letters_and_tones(text)
   expect normal == unicode.nfc(normal)
 
-  for from in Convention.all { expect normalize(normalize(text, from), to) == normal }
+  for from in Convention.all {
+    expect normalize(normalize(text, from, standard_tables), to, standard_tables) == normal
+  }
 }

@@ -1,0 +1,99 @@
+// Checks every standard syllable against a plain model, which shares only the tables' rows with the
+// package. It looks up each mark's place in a list, and leaves the composing to Unicode.
+
+import unicode
+import viettone { Composer, Convention, Keyboard, Tone, normalize, telex, vni }
+import viettone { standard_endings, standard_onsets, standard_tables, standard_vowels }
+
+// A star follows the vowel that has the mark.
+const agreed_places = "a* ă* â* e* ê* i* o* ô* ơ* u* ư* y* a*i a*o a*u a*y â*u â*y e*o ê*u i*a i*u"
+  + " o*i ô*i ơ*i u*a u*i ư*a ư*i ư*u y*u iê* yê* oă* oo* uâ* uê* uô* uơ* ươ* iê*u yê*u oa*i oa*o"
+  + " oa*y oe*o uâ*y uê*u uô*i ươ*i ươ*u uy*a uy*u uyê*"
+
+table combining_mark(tone: Tone) -> Str {
+  :level => ""
+  :acute => "\u{301}"
+  :grave => "\u{300}"
+  :hook  => "\u{309}"
+  :tilde => "\u{303}"
+  :dot   => "\u{323}"
+}
+
+fn starred(vowels: Str, ending: Str, convention: Convention) -> Text {
+  is_early = convention == :traditional and ending == ""
+  places = agreed_places + if is_early { " o*a o*e u*y" } else { " oa* oe* uy*" }
+  places.words().first_where(place => place.replace("*", "") == vowels) else panic("unlisted")
+}
+
+fn all_syllables(convention: Convention) -> List<Text> {
+  var found = List<Text>()
+  for row in standard_vowels {
+    for ending in standard_endings.filter(ending => row.endings.has(ending.letters)) {
+      rhyme = starred(row.letters, ending.letters, convention) + ending.letters
+      for onset in standard_onsets {
+        if onset.before is some(next) and not next.contains(row.letters.first_chars(1)) { continue }
+        if row.after is some(names) and not names.has(onset.letters) { continue }
+
+        // These are read as gi + a and gi + u, which have their own turn.
+        if onset.letters == "g" and row.letters is "ia" | "iu" { continue }
+        for tone in ending.tones {
+          found.push(unicode.nfc(onset.letters + rhyme.replace("*", combining_mark(tone))))
+        }
+      }
+    }
+  }
+
+  found
+}
+
+test "every syllable is normalized from either convention, composed or not" {
+  to = each(Convention.all)
+  expected = all_syllables(to)
+  expect expected.size > 15_000
+  for at, word in all_syllables(each(Convention.all)) {
+    expect normalize(word, to, standard_tables) == expected[at]
+    expect normalize(unicode.nfd(unicode.upper(word)), to, standard_tables)
+      == unicode.upper(expected[at])
+  }
+}
+
+test "every syllable has plain keystrokes that type it" {
+  keyboard = Keyboard { scheme: each(telex, vni), convention: each(Convention.all) }
+  is_upper = each(false, true)
+  var composer = Composer.new(keyboard)
+  for syllable in all_syllables(keyboard.convention) {
+    word = if is_upper { unicode.upper(syllable) } else { syllable }
+    keys = keyboard.keystrokes(word)
+    expect keys.is_ascii() and keyboard.compose(keys) == word
+
+    for key in keys.chars { expect composer.press(key) == "" }
+    expect composer.preview() == word and composer.finish() == word
+  }
+}
+
+test "every syllable can be typed with its tone key anywhere after the first vowel" {
+  keyboard = Keyboard { scheme: each(telex, vni), convention: :traditional }
+  for word in all_syllables(:traditional) {
+    if standard_tables.split(word)?.tone == :level { continue }
+    var keys = keyboard.keystrokes(word)
+    tone_key = keys.pop() else panic("no keys")
+    first_vowel = keys.find_in(ascii_set("aeiouy")) else panic("no vowel")
+    for at in first_vowel + 1..keys.size {
+      expect keyboard.compose("{keys[..at]}{tone_key}{keys[at..]}") == word
+    }
+  }
+}
+
+test "any five keys give a syllable of the model's, or come out as typed" {
+  keyboard = Keyboard { scheme: telex, convention: :modern }
+  valid = Set.of(all_syllables(:modern))
+  var inputs: List<Text> = [""]
+  for _ in 0..5 {
+    inputs = inputs.flat_map(keys => "aeiouwdgqtsfz".char_list().map(key => "{keys}{key}"))
+    for keys in inputs {
+      word = keyboard.compose(keys)
+      expect word == keys or valid.has(word)
+      expect (standard_tables.split(keys) is not none) == valid.has(keys)
+    }
+  }
+}
