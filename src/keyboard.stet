@@ -6,7 +6,7 @@ import ./normalizing { normalize_word }
 import ./scheme { Scheme }
 import ./spelling
 import ./standard { standard_tables }
-import ./syllable { Convention, Syllable }
+import ./syllable { Convention, Syllable, has_at_most_one_mark }
 import ./tables { Tables }
 import ./words { replace_words }
 
@@ -51,6 +51,10 @@ fn Keyboard.keys_for(self, word: [Char]) -> List<Char>? {
 }
 
 internal fn Keyboard.compose_word(self, keys: [Char]) -> List<Char> {
+  // Keys are only ever changed into a syllable that the tables allow, with at most one mark.
+  claim result == keys or has_at_most_one_mark(result)
+  claim result == keys or @tables.recognize(result) is not none
+
   found = @syllable_for(keys) else return keys
   found.write(@convention)
 }

@@ -1,7 +1,8 @@
 // Moves the tone marks of existing text.
 
 import unicode
-import ./syllable { Convention }
+import ./letters { Tone, without_tone }
+import ./syllable { Convention, carries }
 import ./tables { Tables }
 import ./words { replace_words }
 
@@ -12,6 +13,11 @@ pub fn normalize(text: Str, convention: Convention, tables: Tables) -> Text {
 }
 
 pub fn normalize_word(word: [Char], convention: Convention, tables: Tables) -> List<Char> {
+  // Only a mark moves: each letter stays, with its case and shape, and so does the tone.
+  claim result.size == word.size
+  claim every i in 0..word.size { without_tone(result[i]) == without_tone(word[i]) }
+  claim result == word or any tone: Tone { carries(word, tone) and carries(result, tone) }
+
   found = tables.recognize(word) else return word
   found.write(convention)
 }

@@ -17,8 +17,16 @@ pub data Parts { onset: Text, vowels: Text, ending: Text, tone: Tone }
 // Reads a word in composed form, wherever its mark is. Returns none if it has a second tone mark,
 // or anything but letters.
 pub fn read(word: [Char]) -> Syllable? {
+  claim if result is some(syllable) { spells(word, syllable) }
+  claim if result is none {
+    not has_at_most_one_mark(word) or any c in word { Letter.of(without_tone(c)) is none }
+  }
+
   var found = List<Letter>(), tone = Tone.level
-  for c in word {
+  for at, c in word {
+    invariant found.size == at and every i in 0..at { found[i] == without_tone(word[i]) }
+    invariant carries(word[..at], tone)
+
     found.push(try Letter.of(without_tone(c)))
     if tone_of(c) != :level {
       if tone != :level { return none }
@@ -30,6 +38,11 @@ pub fn read(word: [Char]) -> Syllable? {
 }
 
 pub fn Syllable.write(self, convention: Convention) -> List<Char> {
+  claim spells(result, self)
+  claim if @tone != :level {
+    tone_of(result[tone_position(@letters, convention)]) == @tone
+  }
+
   var word: List<Char> = @letters.map(letter => Char(letter))
   if @tone != :level {
     at = tone_position(@letters, convention)
@@ -66,6 +79,7 @@ fn onset_has_vowel(word: [Letter]) -> Bool {
 
 fn tone_position(word: [Letter], convention: Convention) -> Size {
   require word.any(letter => is_vowel(letter))
+  claim vowel_span(word).0 <= result < vowel_span(word).1 and is_vowel(word[result])
 
   (start, end) = vowel_span(word)
   vowels = word[start..end]
@@ -78,4 +92,42 @@ fn tone_position(word: [Letter], convention: Convention) -> Size {
 
 fn is_disputed(vowels: [Letter]) -> Bool {
   vowels.size == 2 and (lower(vowels[0]), lower(vowels[1])) is ('o', 'a' | 'e') | ('u', 'y')
+}
+
+// The conventions agree, except on an oa, oe or uy that ends the syllable. There the traditional
+// mark is on the first of the two letters, and the modern one is on the second.
+pub proof fn conventions_differ_only_on_final_pairs(word: [Letter]) {
+  require word.any(letter => is_vowel(letter))
+
+  spec start = vowel_span(word).0
+  spec end = vowel_span(word).1
+  spec traditional = tone_position(word, :traditional)
+  spec modern = tone_position(word, :modern)
+  claim if end == word.size
+      and end - start == 2
+      and (lower(word[start]), lower(word[start + 1])) is ('o', 'a') | ('o', 'e') | ('u', 'y') {
+    traditional == start and modern == start + 1
+  } else {
+    traditional == modern
+  }
+}
+
+pub spec fn has_at_most_one_mark(word: [Char]) -> Bool {
+  every i in 0..word.size {
+    every j in 0..i { tone_of(word[i]) == :level or tone_of(word[j]) == :level }
+  }
+}
+
+// The word has this tone's mark once, and no other. The level tone has no mark.
+pub spec fn carries(word: [Char], tone: Tone) -> Bool {
+  has_at_most_one_mark(word)
+    and (every c in word { tone_of(c) == :level or tone_of(c) == tone })
+    and (tone == :level or any c in word { tone_of(c) == tone })
+}
+
+// The word has the syllable's letters and tone, with the mark in any place.
+pub spec fn spells(word: [Char], syllable: Syllable) -> Bool {
+  word.size == syllable.letters.size
+    and (every i in 0..word.size { without_tone(word[i]) == syllable.letters[i] })
+    and carries(word, syllable.tone)
 }
