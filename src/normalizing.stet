@@ -18,6 +18,26 @@ pub fn normalize_word(word: [Char], convention: Convention, tables: Tables) -> L
   claim every i in 0..word.size { without_tone(result[i]) == without_tone(word[i]) }
   claim result == word or any tone: Tone { carries(word, tone) and carries(result, tone) }
 
+  // A valid syllable is always rewritten for the convention, and no other word is touched.
+  claim if tables.recognize(word) is some(valid) {
+    result == valid.write(convention)
+  } else {
+    result == word
+  }
+
   found = tables.recognize(word) else return word
   found.write(convention)
+}
+
+// Converting to one convention loses nothing that the other needs.
+pub proof fn earlier_convention_is_forgotten(
+  word: [Char],
+  from: Convention,
+  to: Convention,
+  tables: Tables,
+) {
+  claim normalize_word(normalize_word(word, from, tables), to, tables)
+    == normalize_word(word, to, tables)
+
+  if tables.recognize(word) is some(valid) { syllable.reads_back(valid, from) }
 }

@@ -94,6 +94,10 @@ fn is_disputed(vowels: [Letter]) -> Bool {
   vowels.size == 2 and (lower(vowels[0]), lower(vowels[1])) is ('o', 'a' | 'e') | ('u', 'y')
 }
 
+pub proof fn reads_back(syllable: Syllable, convention: Convention) {
+  claim read(syllable.write(convention)) == syllable
+}
+
 // The conventions agree, except on an oa, oe or uy that ends the syllable. There the traditional
 // mark is on the first of the two letters, and the modern one is on the second.
 pub proof fn conventions_differ_only_on_final_pairs(word: [Letter]) {
