@@ -7,6 +7,8 @@
 - **Should a doubled key escape, as it does in many input methods, where "ass" gives "as"?** The spec
   says that keys which form no syllable come out exactly as typed, so here it gives "ass". The price
   is that Telex can't type the word "as", and that "dd" alone stays "dd", since "đ" is no syllable.
+- **Is "gịa" (as in "giặt gịa") a misplaced "giạ"?** The two have the same letters and tone, and
+  differ only in where the mark is. It's taken as "giạ", just as "gìa" is taken as "già".
 
 ## Rules that must always hold
 1. A syllable that the package writes never has more than one tone mark.
@@ -16,3 +18,25 @@
 5. Typing the keystrokes that I'm given for a text brings that text back, or I'm told which word can't
    be typed.
 6. Typing a key at a time gives the same text as converting all the keys at once.
+
+## Other rules
+- A word is a run of letters, digits and combining marks, in any script. It's converted only if all
+  of it is one syllable, so "3af9" and "Vieetjnam" stay as typed.
+- A mark goes on the last vowel that has a shape. With none, it goes on the last vowel if there's an
+  ending or just one vowel, and otherwise on the last but one, apart from the modern oà, oè and uỳ.
+- The u of qu and the i of gi belong to the onset if another vowel follows. So giếng splits as
+  gi + ê + ng, and gìn as g + i + n.
+- A scheme's keys are ASCII letters or digits, in either case. It needs a key for each of the five
+  marks and for each of ă, â, đ, ê, ô, ơ and ư.
+- A mark's key may come anywhere after its letter, or for a tone after the first vowel. A later tone
+  replaces an earlier one, and so does a later shape on the same letter.
+- A key is tried as a mark, as taking its mark back and typing itself, as a shortcut, and as a letter.
+  The first that can still lead to a valid spelling wins. So "xoong" is xông and "xooong" is xoong.
+- One horn does for both letters of ươ when more letters follow: "thuowng" is thương, and "thuowr"
+  is thuở. In Telex, a w with nothing to change types ư.
+- A key that already has accents types its letter and its tone, so "hòan" is typed as hoàn.
+- A preview has accents while more keys could make the word valid. "vieet" shows as viêt, but is
+  finished as vieet, since the standard tables allow only two tones before c, ch, k, p and t.
+- Keystrokes have each shape's key after its letter and the tone's key last. Those keys are capitals
+  only if the whole syllable is. A word that's no syllable, such as "café", is its own keys.
+- The standard tables also allow ă and â alone, and the names Kạn, Đắk and Lắk.
