@@ -1,9 +1,47 @@
-// Checks every standard syllable against a plain model, which shares only the tables' rows with the
-// package. It looks up each mark's place in a list, and leaves the composing to Unicode.
+// Checks every standard syllable against a plain model, which shares nothing with the package. It
+// has its own lists of onsets and rhymes, looks up each mark's place in a list, and leaves the
+// composing to Unicode.
 
 import unicode
 import viettone { Composer, Convention, Keyboard, Tone, normalize, telex, vni }
 import viettone { standard_endings, standard_onsets, standard_tables, standard_vowels }
+
+// Vowels with their endings, which may come after any onset.
+const rhymes = """
+  a e ê i y o ô ơ u ư oa oe uê uơ uy ia ua ưa uya
+  ai ay ây oi ôi ơi ui ưi uôi ươi oai oay uây
+  ao au âu eo êu iu ưu iêu ươu oao oeo uêu uyu
+  am ăm âm em êm im om ôm ơm um ưm iêm uôm ươm oam oăm oem
+  an ăn ân en ên in on ôn ơn un ưn iên uôn ươn oan oăn oen uân uên uyn uyên
+  ang ăng âng eng ong ông ung ưng iêng uông ương oang oăng oeng oong uâng
+  anh ênh inh oanh uênh uynh
+  ap ăp âp ep êp ip op ôp ơp up iêp uôp ươp oap oăp uyp
+  at ăt ât et êt it ot ôt ơt ut ưt iêt uôt ươt oat oăt oet uât uêt uyt uyêt
+  ac ăc âc ec ic oc ôc uc ưc iêc uôc ươc oac oăc oec ooc
+  ach êch ich oach uêch uych
+  """
+
+const onsets = "b c ch d đ g gh gi h k kh l m n ng ngh nh p ph qu r s t th tr v x"
+
+table rhymes_only_after(onset: Str) -> Str {
+  ""         => "ă â yêu yêm yên yêng yêt"
+  "qu"       => "yu yn ynh yp yt ych yên yêt"
+  "đ" or "l" => "ăk"
+  else       => ""
+}
+
+fn goes_before(onset: Str, vowel: Char) -> Bool {
+  is_front = vowel is 'e' | 'ê' | 'i'
+  match onset {
+    "c" | "ng" => not is_front and vowel != 'y'
+    "k" => is_front or vowel is 'y' | 'a'
+    "g" => vowel is not 'e' | 'ê' | 'y'
+    "gh" | "ngh" => is_front
+    "gi" => vowel is not 'i' | 'y'
+    "qu" => vowel is not 'u' | 'ư'
+    else => true
+  }
+}
 
 // A star follows the vowel that has the mark.
 const agreed_places = "a* ă* â* e* ê* i* o* ô* ơ* u* ư* y* a*i a*o a*u a*y â*u â*y e*o ê*u i*a i*u"
@@ -27,23 +65,45 @@ fn starred(vowels: Str, ending: Str, convention: Convention) -> Text {
 
 fn all_syllables(convention: Convention) -> List<Text> {
   var found = List<Text>()
-  for row in standard_vowels {
-    for ending in standard_endings.filter(ending => row.endings.has(ending.letters)) {
-      rhyme = starred(row.letters, ending.letters, convention) + ending.letters
-      for onset in standard_onsets {
-        if onset.before is some(next) and not next.contains(row.letters.first_chars(1)) { continue }
-        if row.after is some(names) and not names.has(onset.letters) { continue }
+  for onset in " {onsets}".split(' ') {
+    for rhyme in "{rhymes} {rhymes_only_after(onset)}".words() {
+      if not goes_before(onset, rhyme.char_list()[0]) { continue }
 
-        // These are read as gi + a and gi + u, which have their own turn.
-        if onset.letters == "g" and row.letters is "ia" | "iu" { continue }
-        for tone in ending.tones {
-          found.push(unicode.nfc(onset.letters + rhyme.replace("*", combining_mark(tone))))
-        }
+      // These are read as gi + a and gi + u, which have their own turn.
+      if onset == "g" and rhyme is "ia" | "iu" { continue }
+
+      vowels = rhyme.trim_chars(ascii_set("cghkmnpt"))
+      ending = rhyme.trim_prefix(vowels)
+      word = onset + starred(vowels, ending, convention) + ending
+      for tone in Tone.all {
+        if ending is "c" | "ch" | "k" | "p" | "t" and tone is not :acute | :dot { continue }
+        found.push(unicode.nfc(word.replace("*", combining_mark(tone))))
       }
     }
   }
 
   found
+}
+
+test "the standard rows allow the model's syllables, and no others" {
+  var allowed = Set<Text>()
+  for row in standard_vowels {
+    for ending in standard_endings.filter(ending => row.endings.has(ending.letters)) {
+      rhyme = starred(row.letters, ending.letters, :modern) + ending.letters
+      for onset in standard_onsets {
+        if onset.before is some(next) and not next.contains(row.letters.first_chars(1)) { continue }
+        if row.after is some(names) and not names.has(onset.letters) { continue }
+        if onset.letters == "g" and row.letters is "ia" | "iu" { continue }
+        for tone in ending.tones {
+          allowed.add(unicode.nfc(onset.letters + rhyme.replace("*", combining_mark(tone))))
+        }
+      }
+    }
+  }
+
+  expected = Set.of(all_syllables(:modern))
+  expect expected.difference(allowed).keys() == []
+  expect allowed.difference(expected).keys() == []
 }
 
 test "every syllable is normalized from either convention, composed or not" {
