@@ -2,7 +2,7 @@
 
 import unicode
 import ./letters { Tone, without_tone }
-import ./syllable { Convention, carries }
+import ./syllable { Convention, carries, is_written }
 import ./tables { Tables }
 import ./words { replace_words }
 
@@ -20,7 +20,7 @@ pub fn normalize_word(word: [Char], convention: Convention, tables: Tables) -> L
 
   // A valid syllable is always rewritten for the convention, and no other word is touched.
   claim if tables.recognize(word) is some(valid) {
-    result == valid.write(convention)
+    result == valid.write(convention) and is_written(result, valid, convention)
   } else {
     result == word
   }

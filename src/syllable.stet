@@ -1,6 +1,7 @@
 // Splits a syllable into its parts, and decides which vowel carries its tone.
 
 import ./letters { Letter, Tone, has_shape, is_vowel, lower, tone_of, with_tone, without_tone }
+import ./placement { are_the_vowels, takes_the_mark }
 
 // The conventions differ only on oa, oe and uy at the end of a syllable. The traditional one writes
 // hòa, khỏe and thúy, and the modern one writes hoà, khoẻ and thuý.
@@ -38,7 +39,7 @@ pub fn read(word: [Char]) -> Syllable? {
 }
 
 pub fn Syllable.write(self, convention: Convention) -> List<Char> {
-  claim spells(result, self)
+  claim is_written(result, self, convention)
   claim if @tone != :level {
     tone_of(result[tone_position(@letters, convention)]) == @tone
   }
@@ -53,6 +54,8 @@ pub fn Syllable.write(self, convention: Convention) -> List<Char> {
 }
 
 pub fn Syllable.parts(self) -> Parts {
+  claim has_parts(self, result)
+
   (start, end) = vowel_span(@letters)
   Parts {
     onset: Text.from_chars(@letters[..start]),
@@ -64,6 +67,8 @@ pub fn Syllable.parts(self) -> Parts {
 
 // Returns where the vowels start and end.
 fn vowel_span(word: [Letter]) -> (Size, Size) {
+  claim are_the_vowels(word, result.0, result.1)
+
   first = word.find_where(letter => is_vowel(letter)) else return (word.size, word.size)
   start = if onset_has_vowel(word) { 2 } else { first }
   length = word[start..].find_where(letter => not is_vowel(letter)) else (word.size - start)
@@ -80,6 +85,7 @@ fn onset_has_vowel(word: [Letter]) -> Bool {
 fn tone_position(word: [Letter], convention: Convention) -> Size {
   require word.any(letter => is_vowel(letter))
   claim vowel_span(word).0 <= result < vowel_span(word).1 and is_vowel(word[result])
+  claim takes_the_mark(word, result, convention)
 
   (start, end) = vowel_span(word)
   vowels = word[start..end]
@@ -134,4 +140,24 @@ pub spec fn spells(word: [Char], syllable: Syllable) -> Bool {
   word.size == syllable.letters.size
     and (every i in 0..word.size { without_tone(word[i]) == syllable.letters[i] })
     and carries(word, syllable.tone)
+}
+
+// The word has the syllable's letters and tone, with the mark where the convention puts it.
+pub spec fn is_written(word: [Char], syllable: Syllable, convention: Convention) -> Bool {
+  spells(word, syllable) and every at in 0..word.size {
+    tone_of(word[at]) == :level or takes_the_mark(syllable.letters, at, convention)
+  }
+}
+
+// The parts are the syllable's letters, cut before and after its vowels, and its tone.
+pub spec fn has_parts(syllable: Syllable, parts: Parts) -> Bool {
+  word = syllable.letters
+  parts.tone == syllable.tone and any start in 0..=word.size {
+    any end in start..=word.size {
+      are_the_vowels(word, start, end)
+        and parts.onset == Text.from_chars(word[..start])
+        and parts.vowels == Text.from_chars(word[start..end])
+        and parts.ending == Text.from_chars(word[end..])
+    }
+  }
 }

@@ -2,7 +2,7 @@
 
 import unicode
 import ./letters { Letter, Tone, has_shape, is_consonant, is_vowel, lower, without_shape }
-import ./syllable { Parts, Syllable }
+import ./syllable { Parts, Syllable, has_parts, spells }
 
 // An opening consonant, or "" to allow syllables without one.
 pub data Onset {
@@ -72,6 +72,12 @@ pub fn Tables.new(onsets: [Onset], vowels: [Vowels], endings: [Ending]) -> Table
 
 // Returns the parts of one syllable, or none if the word isn't a valid syllable.
 pub fn Tables.split(self, word: Str) -> Parts? {
+  claim if @recognize(unicode.nfc(word).char_list()) is some(valid) {
+    result is some(parts) and has_parts(valid, parts)
+  } else {
+    result is none
+  }
+
   found = try @recognize(unicode.nfc(word).char_list())
   found.parts()
 }
@@ -82,6 +88,11 @@ internal fn Tables.allows(self, syllable: Syllable) -> Bool {
 
 // Reads a word in composed form, if it's a valid syllable.
 internal fn Tables.recognize(self, word: [Char]) -> Syllable? {
+  claim if result is some(valid) { spells(word, valid) and @allows(valid) }
+  claim every valid: Syllable {
+    if spells(word, valid) and @allows(valid) { result == valid }
+  }
+
   found = try syllable.read(word)
   if @allows(found) { found } else { none }
 }
