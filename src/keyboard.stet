@@ -2,11 +2,12 @@
 
 import unicode
 import ./drafts
+import ./key_rules { type_out }
 import ./normalizing { normalize_word }
 import ./scheme { Scheme }
 import ./spelling
 import ./standard { standard_tables }
-import ./syllable { Convention, Syllable, has_at_most_one_mark }
+import ./syllable { Convention, Syllable, has_at_most_one_mark, is_written }
 import ./tables { Tables }
 import ./words { replace_words }
 
@@ -55,11 +56,20 @@ internal fn Keyboard.compose_word(self, keys: [Char]) -> List<Char> {
   claim result == keys or has_at_most_one_mark(result)
   claim result == keys or @tables.recognize(result) is not none
 
+  // Keys that type a syllable give that syllable, with its mark in place. No others are changed.
+  claim every typed: Syllable {
+    if type_out(keys, typed, @scheme, @tables) { is_written(result, typed, @convention) }
+  }
+
+  claim result == keys or any typed: Syllable { type_out(keys, typed, @scheme, @tables) }
+
   found = @syllable_for(keys) else return keys
   found.write(@convention)
 }
 
 fn Keyboard.syllable_for(self, keys: [Char]) -> Syllable? {
+  claim every typed: Syllable { (result == typed) == type_out(keys, typed, @scheme, @tables) }
+
   draft = try drafts.from_keys(keys, @scheme, @tables)
   drafts.completions(draft).first_where(candidate => @tables.allows(candidate))
 }

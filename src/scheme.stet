@@ -29,6 +29,13 @@ pub type Scheme {
   shapes: List<(Char, Letter)>,
   shortcuts: List<(Char, Letter)>,
 }
+  claim every pair in @tones { is_key(pair.0) }
+  claim every pair in @shapes { is_key(pair.0) and is_shaped(pair.1) }
+  claim every pair in @shortcuts { is_key(pair.0) and is_shaped(pair.1) }
+
+spec fn is_key(c: Char) -> Bool { c is 'a'..='z' | '0'..='9' }
+
+spec fn is_shaped(c: Char) -> Bool { c is 'ă' | 'â' | 'đ' | 'ê' | 'ô' | 'ơ' | 'ư' }
 
 // Each pair is a key and what it types.
 // - A tone key sets the syllable's tone. One for :level removes the mark.
