@@ -36,7 +36,8 @@
   is thuở. In Telex, a w with nothing to change types ư.
 - A key that already has accents types its letter and its tone, so "hòan" is typed as hoàn.
 - A preview has accents while more keys could make the word valid. "vieet" shows as viêt, but is
-  finished as vieet, since the standard tables allow only two tones before c, ch, k, p and t.
+  finished as vieet, since the standard tables allow only two tones before c, ch, k, p and t. A word
+  that's already valid is shown as it would be finished.
 - Keystrokes have each shape's key after its letter and the tone's key last. Those keys are capitals
   only if the whole syllable is. A word that's no syllable, such as "café", is its own keys.
 - The standard tables also allow ă and â alone, and the names Kạn, Đắk and Lắk.

@@ -1,7 +1,9 @@
 // Takes keys one at a time, as an input method does.
 
 import ./drafts
+import ./key_rules { show_as, type_out }
 import ./keyboard { Keyboard }
+import ./syllable { Syllable, has_at_most_one_mark, is_written }
 import ./words { is_in_word }
 
 // Holds the keys of the word that's being typed.
@@ -23,10 +25,40 @@ pub fn Composer.press(edit self, key: Char) -> Text {
 // Returns the unfinished word, to show at the cursor. It has its accents for as long as more keys
 // could make it valid, so "vieet" shows as viêt, though it would be finished as vieet.
 pub fn Composer.preview(self) -> Text {
+  spec word = result.char_list()
+  spec scheme = @keyboard.scheme
+  spec tables = @keyboard.tables
+  claim word == @keys or has_at_most_one_mark(word)
+
+  // Keys that begin a syllable show it, with its mark in place. Any others are shown as typed.
+  claim every shown: Syllable {
+    if show_as(@keys, shown, scheme, tables) { is_written(word, shown, @keyboard.convention) }
+  }
+
+  claim word == @keys or any shown: Syllable { show_as(@keys, shown, scheme, tables) }
+
+  // A word that's already valid looks as it will when it's finished.
+  claim if any typed: Syllable { type_out(@keys, typed, scheme, tables) } {
+    word == @keyboard.compose_word(@keys)
+  }
+
+  found = @syllable_to_show()
+  chars = if found is some(each) { each.write(@keyboard.convention) } else { copy @keys }
+  proof words.chars_come_back(chars)
+  Text.from_chars(chars)
+}
+
+fn Composer.syllable_to_show(self) -> Syllable? {
+  claim every shown: Syllable {
+    (result == shown) == show_as(@keys, shown, @keyboard.scheme, @keyboard.tables)
+  }
+
   tables = @keyboard.tables
-  draft = drafts.from_keys(@keys, @keyboard.scheme, tables) else return Text.from_chars(@keys)
-  shown = drafts.completions(draft).first_where(each => tables.can_begin(each.letters)) else draft
-  Text.from_chars(shown.write(@keyboard.convention))
+  draft = try drafts.from_keys(@keys, @keyboard.scheme, tables)
+  candidates = drafts.completions(draft)
+  candidates.first_where(each => tables.allows(each))
+    else candidates.first_where(each => tables.can_begin(each.letters))
+    else draft
 }
 
 // Takes back the last key, which may have been a mark. Returns false if the word has no keys, and

@@ -17,6 +17,25 @@ pub spec fn type_out(keys: [Char], syllable: Syllable, scheme: Scheme, tables: T
   }
 }
 
+// A preview shows the syllable that the keys type. Until there is one it shows their draft, with a
+// shared horn if that can still lead to a valid spelling.
+pub spec fn show_as(keys: [Char], shown: Syllable, scheme: Scheme, tables: Tables) -> Bool {
+  if any typed: Syllable { type_out(keys, typed, scheme, tables) } {
+    return type_out(keys, shown, scheme, tables)
+  }
+
+  any draft: Syllable {
+    make_draft(keys, draft, scheme, tables)
+      and if any horned: Syllable {
+        shares_horn(draft, horned) and tables.can_begin(horned.letters)
+      } {
+        shares_horn(draft, shown)
+      } else {
+        shown == draft
+      }
+  }
+}
+
 // The draft's first ưo or uơ that has a letter after it becomes ươ.
 pub spec fn shares_horn(draft: Syllable, horned: Syllable) -> Bool {
   before = draft.letters

@@ -23,3 +23,6 @@ pub fn replace_words<E>(text: Str, replacement: fn(Str) -> Text fails E) -> Text
   if start < text.size { output.add(replacement(text[start..])) }
   output
 }
+
+// This lets a claim about a Text speak of the characters that it was made from.
+pub proof fn chars_come_back(chars: [Char]) { claim Text.from_chars(chars).char_list() == chars }

@@ -69,3 +69,16 @@ test "the keyboard's tables decide which words can't be typed" {
   expect keyboard.keystrokes("as kruw") fails Untypable { word: "kruw" }
   expect keyboard.keystrokes_lossy("krư kruw") == "kruw kruw"
 }
+
+test "a preview shows a valid word as it would be finished" {
+  vowels = [Vowels { letters: "uơ", endings: ["n"] }, Vowels { letters: "ươ", endings: ["ng"] }]
+  endings = [Ending { letters: "n" }, Ending { letters: "ng" }]
+  both = Tables.new([Onset { letters: "h" }], vowels, endings)
+
+  var composer = Composer.new(Keyboard { ..keyboard, tables: both })
+  for key in "huown".chars { _ = composer.press(key) }
+  expect composer.preview() == "huơn"
+  _ = composer.press('g')
+  expect composer.preview() == "hương"
+  expect composer.backspace() and composer.finish() == "huơn"
+}
