@@ -8,12 +8,24 @@ import ./words { is_in_word }
 
 // Holds the keys of the word that's being typed.
 pub type Composer { keyboard: Keyboard, keys: List<Char> }
+  claim every key in @keys { is_in_word(key) }
+  claim every pub method { identical(@keyboard, old @keyboard) }
 
-pub fn Composer.new(take keyboard: Keyboard) -> Composer { Composer { keyboard, keys: [] } }
+pub fn Composer.new(take keyboard: Keyboard) -> Composer {
+  claim identical(result.keyboard, keyboard) and result.keys.is_empty()
+
+  Composer { keyboard, keys: [] }
+}
 
 // Returns the text that this key makes final. That's empty until a key such as a space ends the
 // word, and then it's the word followed by that key.
 pub fn Composer.press(edit self, key: Char) -> Text {
+  claim if is_in_word(key) {
+    @keys == old @keys + [key] and result.is_empty()
+  } else {
+    @keys.is_empty() and result == "{Text.from_chars(@keyboard.compose_word(old @keys))}{key}"
+  }
+
   if is_in_word(key) {
     @keys.push(key)
     return ""
@@ -63,10 +75,17 @@ fn Composer.syllable_to_show(self) -> Syllable? {
 
 // Takes back the last key, which may have been a mark. Returns false if the word has no keys, and
 // it's then for the caller to delete from its own text.
-pub fn Composer.backspace(edit self) -> Bool { @keys.pop() is not none }
+pub fn Composer.backspace(edit self) -> Bool {
+  claim result == ((old @keys).size > 0)
+  claim @keys == (old @keys)[..max(0, (old @keys).size - 1)]
+
+  @keys.pop() is not none
+}
 
 // Ends the word, and returns its final text. Call this when the input ends or the cursor moves.
 pub fn Composer.finish(edit self) -> Text {
+  claim result == Text.from_chars(@keyboard.compose_word(old @keys)) and @keys.is_empty()
+
   word = Text.from_chars(@keyboard.compose_word(@keys))
   @keys.clear()
   word

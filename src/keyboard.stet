@@ -43,6 +43,15 @@ pub fn Keyboard.keystrokes_lossy(self, text: Str) -> Text {
 
 // A user's scheme and tables can clash in many ways, so the keys are tried before they're returned.
 fn Keyboard.keys_for(self, word: [Char]) -> List<Char>? {
+  claim if result is some(keys) {
+    @compose_word(keys) == normalize_word(word, @convention, @tables)
+  }
+
+  // A word that's no syllable is its own keys, and is refused only if typing would change it.
+  claim if @tables.recognize(word) is none {
+    if @compose_word(word) == word { result is some(keys) and keys == word } else { result is none }
+  }
+
   keys = match @tables.recognize(word) {
     some(found) => spelling.keys_for(found, @scheme, @tables)
     none => copy word
