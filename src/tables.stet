@@ -114,6 +114,9 @@ fn can_be_shaped_into(typed: [Letter], goal: [Letter]) -> Bool {
 }
 
 fn Tables.add(edit self, spelling: Spelling, tones: [Tone]) {
+  // A spelling with no tone is never valid, so it mustn't count as a beginning.
+  if tones.is_empty() { return }
+
   for tone in tones { @tones.get_or_insert(spelling, []).push_unique(tone) }
   for size in 1..=spelling.size {
     @beginnings.get_or_insert(unshaped(spelling[..size]), []).push_unique(spelling[..size])
