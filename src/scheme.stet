@@ -33,10 +33,6 @@ pub type Scheme {
   claim every pair in @shapes { is_key(pair.0) and is_shaped(pair.1) }
   claim every pair in @shortcuts { is_key(pair.0) and is_shaped(pair.1) }
 
-spec fn is_key(c: Char) -> Bool { c is 'a'..='z' | '0'..='9' }
-
-spec fn is_shaped(c: Char) -> Bool { c is 'ă' | 'â' | 'đ' | 'ê' | 'ô' | 'ơ' | 'ư' }
-
 // Each pair is a key and what it types.
 // - A tone key sets the syllable's tone. One for :level removes the mark.
 // - A shape key changes a letter that's already there, so ('w', 'ă') turns an a into ă.
@@ -46,10 +42,35 @@ pub fn Scheme.new(
   shapes: [(Char, Char)],
   shortcuts: [(Char, Char)] = [],
 ) -> Scheme fails SchemeError {
+  // A key means just what the user listed for it, in either case.
+  claim if succeeds {
+    every key: Char { has_listed_tone(result, key, tones) }
+  }
+
+  claim if succeeds {
+    every key: Char { has_listed_shapes(result, key, shapes) }
+  }
+
+  claim if succeeds {
+    every key: Char { has_listed_shortcut(result, key, shortcuts) }
+  }
+
   scheme = Scheme {
     tones: tones.map(((key, tone)) => (checked_key(key), tone)),
     shapes: shapes.map(((key, c)) => (checked_key(key), checked_letter(c))),
     shortcuts: shortcuts.map(((key, c)) => (checked_key(key), checked_letter(c))),
+  }
+
+  prove every key: Char {
+    every shaped: Letter {
+      lists(shapes, key, shaped) == scheme.shapes.has((key.lower_ascii(), shaped))
+    }
+  }
+
+  prove every key: Char {
+    every shaped: Letter {
+      lists(shortcuts, key, shaped) == scheme.shortcuts.has((key.lower_ascii(), shaped))
+    }
   }
 
   if scheme.ambiguous_key() is some(key) { fail :ambiguous_key(key) }
@@ -88,6 +109,12 @@ fn meaning<T: Plain>(bindings: [(Char, T)], key: Char) -> T? {
 
 // Finds a key with a meaning that another of its meanings would hide.
 fn Scheme.ambiguous_key(self) -> Char? {
+  claim if result is none {
+    (every pair in @tones { @tone_for(pair.0) == pair.1 })
+      and (every pair in @shapes { @shape_for(pair.0, pair.1) == pair.1 })
+      and every pair in @shortcuts { @shortcut_for(pair.0) == pair.1 }
+  }
+
   for (key, tone) in @tones {
     if @tone_for(key) != tone { return key }
   }
@@ -118,10 +145,16 @@ fn Scheme.check_is_complete(self) fails SchemeError {
 
 // Any other character ends a word, so it would never get to act as a key.
 fn checked_key(key: Char) -> Char fails SchemeError {
+  claim if succeeds { result == key.lower_ascii() and is_key(result) }
+
   if key is 'a'..='z' | 'A'..='Z' | '0'..='9' { key.lower_ascii() } else { fail :bad_key(key) }
 }
 
 fn checked_letter(c: Char) -> Letter fails SchemeError {
+  claim if succeeds {
+    Letter.of(c) is some(given) and result == lower(given) and is_shaped(result)
+  }
+
   if Letter.of(c) is some(letter) and has_shape(letter) { return lower(letter) }
   fail :not_shaped(c)
 }
@@ -139,4 +172,38 @@ pub const vni: Scheme = Scheme.new(
   shapes: [('6', 'â'), ('6', 'ê'), ('6', 'ô'), ('7', 'ơ'), ('7', 'ư'), ('8', 'ă'), ('9', 'đ')],
 ) catch e {
   panic("{e}")
+}
+
+spec fn is_key(c: Char) -> Bool { c is 'a'..='z' | '0'..='9' }
+
+spec fn is_shaped(c: Char) -> Bool { c is 'ă' | 'â' | 'đ' | 'ê' | 'ô' | 'ơ' | 'ư' }
+
+spec fn has_listed_tone(scheme: Scheme, key: Char, listed: [(Char, Tone)]) -> Bool {
+  every tone: Tone {
+    (scheme.tone_for(key) == tone)
+      == any pair in listed { pair.0.lower_ascii() == key.lower_ascii() and pair.1 == tone }
+  }
+}
+
+spec fn has_listed_shapes(scheme: Scheme, key: Char, listed: [(Char, Char)]) -> Bool {
+  every letter: Letter {
+    every shaped: Letter {
+      (scheme.shape_for(key, letter) == shaped)
+        == (without_shape(shaped) == without_shape(lower(letter)) and lists(listed, key, shaped))
+    }
+  }
+}
+
+spec fn has_listed_shortcut(scheme: Scheme, key: Char, listed: [(Char, Char)]) -> Bool {
+  every shaped: Letter {
+    (scheme.shortcut_for(key) == shaped) == lists(listed, key, shaped)
+  }
+}
+
+spec fn lists(listed: [(Char, Char)], key: Char, shaped: Letter) -> Bool {
+  any pair in listed {
+    pair.0.lower_ascii() == key.lower_ascii()
+      and Letter.of(pair.1) is some(letter)
+      and lower(letter) == shaped
+  }
 }
