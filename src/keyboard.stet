@@ -2,6 +2,7 @@
 
 import unicode
 import ./drafts
+import ./harms { has_letters_of, has_tone_of }
 import ./key_rules { type_out }
 import ./normalizing { normalize_word }
 import ./scheme { Scheme }
@@ -72,7 +73,12 @@ internal fn Keyboard.compose_word(self, keys: [Char]) -> List<Char> {
 
   claim result == keys or any typed: Syllable { type_out(keys, typed, @scheme, @tables) }
 
+  // No letter is lost or made up, and nor is a tone made up.
+  claim has_letters_of(result, keys, @scheme) and has_tone_of(result, keys, @scheme)
+
+  proof harms.keys_are_their_own_letters(keys, @scheme)
   found = @syllable_for(keys) else return keys
+  proof harms.word_keeps_to_keys(found.write(@convention), keys, found, @scheme, @tables)
   found.write(@convention)
 }
 
