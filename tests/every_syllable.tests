@@ -144,6 +144,56 @@ test "every syllable can be typed with its tone key anywhere after the first vow
   }
 }
 
+// A dash stands for the stroke of đ, which Unicode doesn't take apart.
+const tone_marks = "\u{301}\u{300}\u{309}\u{303}\u{323}".char_list()
+const shape_marks = "\u{302}\u{31b}\u{306}-".char_list()
+
+// Returns a word's keys with the tone's key last, and the positions of the keys for shapes.
+fn usual_keys(word: Str, is_telex: Bool) -> (List<Char>, List<Size>) {
+  var keys = List<Char>(), tone_keys = List<Char>(), shapes_at = List<Size>()
+  for c in unicode.nfd(word).replace("đ", "d-").chars {
+    if tone_marks.find(c) is some(at) {
+      choices = if is_telex { "sfrxj" } else { "12345" }
+      tone_keys.push(Char(choices[at]))
+    } else if shape_marks.find(c) is some(at) {
+      shapes_at.push(keys.size)
+      choices = if is_telex { [keys[keys.size - 1], 'w', 'w', 'd'] } else { ['6', '7', '8', '9'] }
+      keys.push(choices[at])
+    } else {
+      // A plain oo takes three keys in Telex, since two would type ô.
+      if is_telex and c == 'o' and keys.last() == 'o' { keys.push(c) }
+      keys.push(c)
+    }
+  }
+
+  (keys + tone_keys, shapes_at)
+}
+
+test "every syllable's keystrokes are the usual ones" {
+  is_telex = each(true, false)
+  keyboard = Keyboard { scheme: if is_telex { telex } else { vni }, convention: :modern }
+  for word in all_syllables(:modern) {
+    keys = Text.from_chars(usual_keys(word, is_telex).0)
+    expect keyboard.keystrokes(word) == keys
+    expect keyboard.keystrokes(unicode.upper(word)) == keys.upper_ascii()
+  }
+}
+
+test "every syllable can be typed with a shape's key anywhere after its letter" {
+  is_telex = each(true, false)
+  keyboard = Keyboard { scheme: if is_telex { telex } else { vni }, convention: :modern }
+  for word in all_syllables(:modern) {
+    (keys, shapes_at) = usual_keys(word, is_telex)
+    for from in shapes_at {
+      var moved = copy keys
+      for to in from + 1..keys.size {
+        moved.swap(to - 1, to)
+        expect keyboard.compose(Text.from_chars(moved)) == word
+      }
+    }
+  }
+}
+
 test "any five keys give a syllable of the model's, or come out as typed" {
   keyboard = Keyboard { scheme: telex, convention: :modern }
   valid = Set.of(all_syllables(:modern))

@@ -1,5 +1,6 @@
+import random
 import unicode
-import viettone { Convention, Keyboard, Scheme, Untypable, normalize, telex, vni }
+import viettone { Convention, Keyboard, Scheme, Tone, Untypable, normalize, telex, vni }
 
 const telex_keyboard = Keyboard { scheme: telex, convention: :traditional }
 const vni_keyboard = Keyboard { scheme: vni, convention: :modern }
@@ -26,9 +27,22 @@ test "a letter with only a shortcut is typed by it" {
 
   keyboard = Keyboard { scheme, convention: :modern }
   expect keyboard.keystrokes("Đường Việt") == "Zwjng5 Vi3t9"
+  expect keyboard.keystrokes("ĐƯỜNG đường") == "ZWJNG5 zwjng5"
 
   // A digit has no capital.
   expect keyboard.keystrokes("Ăn") fails Untypable { word: "Ăn" }
+}
+
+test "the first key that's listed for a mark is given" {
+  scheme = Scheme.new(
+    tones: [('j', :acute), ('1', :acute), ('2', :grave), ('3', :hook), ('4', :tilde), ('5', :dot)],
+    shapes: [('f', 'ê'), ('6', 'ê'), ('6', 'â'), ('6', 'ô'), ('7', 'ơ'), ('7', 'ư'), ('8', 'ă')],
+    shortcuts: [('z', 'đ'), ('9', 'đ'), ('w', 'ê')],
+  )
+
+  keyboard = Keyboard { scheme, convention: :modern }
+  expect keyboard.keystrokes("đến Đến ĐẾN đẾN") == "zefnj Zefnj ZEFNJ zEfNj"
+  expect keyboard.compose("9e6n1 9wn1") == "đến đến"
 }
 
 const fragments = " | |.|đ|qu|gi|Th|n|c|s|w|1|o|a|u|y|ò|À|ý|ơ|ừ|ườ|iệ|òa|uý|\u{301}|ñ"
@@ -45,4 +59,39 @@ test "keystrokes bring the text back" (picks: List<u8>, is_telex: Bool, conventi
 
   expect keyboard.compose(keys) == normalize(text, convention, keyboard.tables)
   expect keyboard.keystrokes_lossy(text) == keys
+}
+
+// Gives each tone and each shaped letter a key of its own from these, as a shape or a shortcut.
+fn random_keyboard(keys: Str, seed: u64) -> Keyboard {
+  var rng = random.new(seed), unused = keys.char_list()
+  rng.shuffle(edit unused)
+
+  var tones = List<(Char, Tone)>(), shapes = List<(Char, Char)>(), shortcuts = List<(Char, Char)>()
+  for at, tone in Tone.all { tones.push((unused[at], tone)) }
+  for at, letter in "ăâđêôơư".char_list() {
+    pair = (unused[Tone.all.size + at], letter)
+    if rng.below(3) == 0 { shortcuts.push(pair) } else { shapes.push(pair) }
+  }
+
+  Keyboard { scheme: Scheme.new(tones, shapes, shortcuts), convention: :modern }
+}
+
+const pangram = "trường quê sạch và đẹp lắm do bố của em xây kỹ thuở ấy nghèo xoóng giữa khuya"
+
+test "any scheme whose keys aren't Vietnamese letters can type a text" (seed: u64) {
+  keyboard = random_keyboard("0123456789fjwz", seed)
+  keys = keyboard.keystrokes(pangram)
+  expect keys.is_ascii() and keyboard.compose(keys) == pangram
+}
+
+test "a scheme whose keys clash with letters never gives wrong keystrokes" (seed: u64) {
+  keyboard = random_keyboard("aeiouyghnqtcr1", seed)
+  for word in pangram.words() {
+    keys = keyboard.keystrokes(word) catch e {
+      expect e.word == word and keyboard.keystrokes_lossy(word) == word
+      continue
+    }
+
+    expect keyboard.compose(keys) == word and keyboard.keystrokes_lossy(word) == keys
+  }
 }
