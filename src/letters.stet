@@ -30,6 +30,15 @@ pub fn with_tone(vowel: Letter, tone: Tone) -> Char {
   }
 }
 
+// Only the toned vowels of Vietnamese have a tone, so no other letter can lose its accent.
+pub proof fn only_toned_vowels_come_apart(c: Char) {
+  claim if Letter.of(without_tone(c)) is some(vowel) and is_vowel(vowel) {
+    with_tone(vowel, tone_of(c)) == c
+  } else {
+    without_tone(c) == c and tone_of(c) == :level
+  }
+}
+
 table toned_forms(vowel: Char) -> [Char; 5] {
   'a'  => ['á', 'à', 'ả', 'ã', 'ạ']
   'ă'  => ['ắ', 'ằ', 'ẳ', 'ẵ', 'ặ']

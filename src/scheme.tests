@@ -12,6 +12,11 @@ test "a mark may have several keys, given in either case" {
   expect scheme.shape_for('a', 'a') == 'â'
 }
 
+test "a pair may be listed twice" {
+  scheme = Scheme.new(tones + tones, shapes + shapes, [('w', 'ư'), ('W', 'Ư')])
+  expect meanings(scheme) == "{meanings(vni)} w:+ư"
+}
+
 test "keys are letters or digits, and type shaped letters" {
   expect Scheme.new(tones + [('.', :dot)], shapes) fails :bad_key('.')
   expect Scheme.new(tones, shapes + [('q', each('a', 'ấ', 'ñ'))]) fails :not_shaped(_)

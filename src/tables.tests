@@ -32,10 +32,16 @@ test "an entry may be in capitals or decomposed" {
   expect Tables.new([Onset { letters: "Đ" }], [vowels], [no_ending]).accepts("để")
 }
 
+test "the vowels that may follow an onset may be in capitals or decomposed" {
+  onset = Onset { letters: "gh", before: "E\u{302}" }
+  tables = Tables.new([onset], [open_a, Vowels { letters: "ê", endings: [""] }], [no_ending])
+  expect tables.accepts("ghế") and not tables.accepts("gha")
+}
+
 test "empty tables allow nothing" { expect not Tables.new([], [], []).accepts("a") }
 
 test "an entry with the wrong kind of letter is refused" {
-  onset = each("ta", "t-", "ngi")
+  onset = each("ta", "t-", "ngi", "qa", "qua", "gu", "gia")
   expect Tables.new([Onset { letters: onset }], [open_a], [no_ending]) fails :bad_onset(_)
 
   vowels = Vowels { letters: each("", "á", "an"), endings: [""] }

@@ -10,9 +10,9 @@ const tables: Tables = Tables.new(
     Vowels { letters: "ư", endings: ["", "r"] },
     Vowels { letters: "a", endings: ["t"] },
     Vowels { letters: "oa", endings: [""], after: ["kr"] },
-    Vowels { letters: "uơ", endings: ["n"] },
+    Vowels { letters: "uơ", endings: ["n", "ch"] },
   ],
-  ["", "n", "ng", "r", "t"].map(letters => Ending { letters }),
+  ["", "ch", "n", "ng", "r", "t"].map(letters => Ending { letters }),
 ) catch e {
   panic("{e}")
 }
@@ -43,7 +43,7 @@ test "compose follows the keyboard's tables" {
 }
 
 test "a preview follows the keyboard's tables" {
-  (keys, word) = each(cases + [("kroo", "krô"), ("kruw", "krư"), ("too", "too")])
+  (keys, word) = each(cases + [("kroo", "krô"), ("kruw", "krư"), ("huowc", "huơc"), ("too", "too")])
   expect after_typing(keys).preview() == word
 }
 
