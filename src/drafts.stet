@@ -14,6 +14,7 @@ pub fn from_keys(keys: [Char], scheme: Scheme, tables: Tables) -> Syllable? {
 
   var draft = Syllable { letters: [], tone: :level }
   for at, key in keys {
+    // The keys so far make this draft, and no other.
     invariant every other: Syllable {
       (other == draft) == rules.make_draft(keys[..at], other, scheme, tables)
     }
@@ -60,11 +61,6 @@ fn readings(draft: Syllable, key: Char, scheme: Scheme) -> List<Syllable> {
     cased = if Letter.of(key) is some(model) { in_case_of(model, letter) } else { letter }
     found.push(Syllable { ..draft, letters: copy draft.letters + [cased] })
     prove rules.rank(draft, key, found[found.size - 1], scheme) == 2 * draft.letters.size + 2
-  }
-
-  prove rules.are_ranked(draft, key, found, scheme)
-  prove every next in found {
-    rules.rank(draft, key, next, scheme) < 2 * draft.letters.size + 3
   }
 
   prove if with_letter(draft, key) is some(next) {

@@ -50,10 +50,7 @@ spec fn unaccented(c: Char) -> Char {
 pub proof fn keys_are_their_own_letters(keys: [Char], scheme: Scheme) {
   claim has_letters_of(keys, keys, scheme)
 
-  if keys.size > 0 {
-    keys_are_their_own_letters(keys[..keys.size - 1], scheme)
-    prove bare(keys)[..keys.size - 1] == bare(keys[..keys.size - 1])
-  }
+  if keys.size > 0 { keys_are_their_own_letters(keys[..keys.size - 1], scheme) }
 }
 
 pub proof fn word_keeps_to_keys(

@@ -220,8 +220,5 @@ pub proof fn stays_stuck(keys: [Char], size: Size, scheme: Scheme, tables: Table
   decreases keys.size
   claim every draft: Syllable { not make_draft(keys, draft, scheme, tables) }
 
-  if size < keys.size {
-    prove keys[..keys.size - 1][..size] == keys[..size]
-    stays_stuck(keys[..keys.size - 1], size, scheme, tables)
-  }
+  if size < keys.size { stays_stuck(keys[..keys.size - 1], size, scheme, tables) }
 }
