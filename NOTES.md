@@ -32,12 +32,15 @@
   replaces an earlier one, and so does a later shape on the same letter.
 - A key is tried as a mark, as taking its mark back and typing itself, as a shortcut, and as a letter.
   The first that can still lead to a valid spelling wins. So "xoong" is xông and "xooong" is xoong.
+  A shape is tried on the last letter first, so "hoawc" is hoặc and "muaw" is mưa.
 - One horn does for both letters of ươ when more letters follow: "thuowng" is thương, and "thuowr"
-  is thuở. In Telex, a w with nothing to change types ư.
+  is thuở. The horn isn't shared if the tables then refuse the word. In Telex, a w with nothing to
+  change types ư.
 - A key that already has accents types its letter and its tone, so "hòan" is typed as hoàn.
 - A preview has accents while more keys could make the word valid. "vieet" shows as viêt, but is
   finished as vieet, since the standard tables allow only two tones before c, ch, k, p and t. A word
   that's already valid is shown as it would be finished.
 - Keystrokes have each shape's key after its letter and the tone's key last. Those keys are capitals
   only if the whole syllable is. A word that's no syllable, such as "café", is its own keys.
+- Keystrokes use a letter's shape key in preference to a shortcut, and otherwise the first key listed.
 - The standard tables also allow ă and â alone, and the names Kạn, Đắk and Lắk.
