@@ -57,6 +57,14 @@ test "each gap ends a word, and is kept" {
   check_every_call(sample([(each(Word.all), u8(each(0..gaps.size)))], :disputed))
 }
 
+test "a word may come straight after an emoji" {
+  emoji = each("❤\u{fe0f}", "✔\u{fe0f}", "ℹ\u{fe0f}", "1\u{fe0f}\u{20e3}")
+  var text = Sample {}
+  text.add(:nothing, emoji)
+  text.add(:disputed, "")
+  check_every_call(text)
+}
+
 test "each word of a text is handled by itself" (pieces: List<(Word, u8)>, last: Word) {
   check_every_call(sample(pieces, last))
 }
