@@ -65,6 +65,41 @@ test "a word may come straight after an emoji" {
   check_every_call(text)
 }
 
+fn chars_with(property: Str) -> List<Char> {
+  ranges = unicode.property_ranges(property) else panic("no such property")
+  var found = List<Char>()
+  for range in ranges.chunks(2) {
+    for code in range[0]..=range[1] { found.push(Char.of(u32(code)) else panic("no character")) }
+  }
+
+  found
+}
+
+test "every emoji is a gap between words" {
+  for c in chars_with("Emoji") {
+    // A digit is an emoji only on a keycap, which still counts as a digit to the word before it.
+    emoji = if c.is_digit() { " {c}\u{fe0f}\u{20e3}" } else { "{c}\u{fe0f}" }
+    var text = Sample {}
+    text.add(:shaped, emoji)
+    text.add(:disputed, "")
+    check_every_call(text)
+  }
+}
+
+test "a combining mark belongs to what's before it, and never to the next word" {
+  base = each("", " ", "❤", "#\u{fe0f}")
+  for mark in chars_with("Combining_Mark") {
+    gap = unicode.nfc("{base}{mark}")
+    var text = Sample {}
+    text.add(:nothing, gap)
+    text.add(:disputed, "")
+    check_every_call(text)
+
+    // A word that has such a mark is no syllable, and stays in one piece.
+    expect keyboard.compose("af{mark}af") == "af{mark}af"
+  }
+}
+
 test "each word of a text is handled by itself" (pieces: List<(Word, u8)>, last: Word) {
   check_every_call(sample(pieces, last))
 }
