@@ -20,8 +20,9 @@
 6. Typing a key at a time gives the same text as converting all the keys at once.
 
 ## Other rules
-- A word is a run of letters, digits and combining marks, in any script. It's converted only if all
-  of it is one syllable, so "3af9" and "Vieetjnam" stay as typed.
+- A word is a run of letters and digits in any script, with their combining marks. It's converted
+  only if all of it is one syllable, so "3af9" and "Vieetjnam" stay as typed.
+- A word may come straight after any emoji. A keycap such as 1️⃣ is still a digit to the word before it.
 - A mark goes on the last vowel that has a shape. With none, it goes on the last vowel if there's an
   ending or just one vowel, and otherwise on the last but one, apart from the modern oà, oè and uỳ.
 - The u of qu and the i of gi belong to the onset if another vowel follows. So giếng splits as

@@ -8,7 +8,7 @@ import ./words { is_in_word }
 
 // Holds the keys of the word that's being typed.
 pub type Composer { keyboard: Keyboard, keys: List<Char> }
-  claim every key in @keys { is_in_word(key) }
+  claim every at in 0..@keys.size { is_in_word(@keys[at], @keys.get(at - 1)) }
   claim every pub method { identical(@keyboard, old @keyboard) }
 
 pub fn Composer.new(take keyboard: Keyboard) -> Composer {
@@ -20,13 +20,13 @@ pub fn Composer.new(take keyboard: Keyboard) -> Composer {
 // Returns the text that this key makes final. That's empty until a key such as a space ends the
 // word, and then it's the word followed by that key.
 pub fn Composer.press(edit self, key: Char) -> Text {
-  claim if is_in_word(key) {
+  claim if is_in_word(key, (old @keys).last()) {
     @keys == old @keys + [key] and result.is_empty()
   } else {
     @keys.is_empty() and result == "{Text.from_chars(@keyboard.compose_word(old @keys))}{key}"
   }
 
-  if is_in_word(key) {
+  if is_in_word(key, @keys.last()) {
     @keys.push(key)
     return ""
   }

@@ -43,7 +43,7 @@ test "backspace takes back one key" {
   expect shown == ["hoàn", "hòa", "hoa", "ho", "h", ""]
 }
 
-const likely_keys = "aaeoouuiywwsfrxjzddnghtcqOW ,1ờ\u{301}"
+const likely_keys = "aaeoouuiywwsfrxjzddnghtcqOW ,1ờ\u{301}\u{fe0f}\u{20e3}"
 
 type Step = press(u8) | press_any(Char) | backspace
 

@@ -53,6 +53,11 @@ test "keys that form no syllable come out as typed" {
   expect vni_keyboard.compose("mp3 a11 h2o 1a win10") == "mp3 a11 h2o 1a win10"
 }
 
+test "the digit on a keycap isn't taken for a key" {
+  keys = each("so1\u{fe0f}\u{20e3}", "so1\u{20e3}")
+  expect vni_keyboard.compose(keys) == keys
+}
+
 test "the user's own scheme and tables are followed" {
   scheme = Scheme.new(
     tones: [('1', :grave), ('2', :acute), ('3', :dot), ('4', :tilde), ('r', :hook)],
