@@ -1,6 +1,7 @@
 import random
 import unicode
-import viettone { Convention, Keyboard, Scheme, Tone, Untypable, normalize, telex, vni }
+import viettone { Convention, Ending, Keyboard, Scheme, Tables, Tone, Untypable, Vowels, normalize }
+import viettone { standard_endings, standard_onsets, standard_vowels, telex, vni }
 
 const telex_keyboard = Keyboard { scheme: telex, convention: :traditional }
 const vni_keyboard = Keyboard { scheme: vni, convention: :modern }
@@ -43,6 +44,36 @@ test "the first key that's listed for a mark is given" {
   keyboard = Keyboard { scheme, convention: :modern }
   expect keyboard.keystrokes("đến Đến ĐẾN đẾN") == "zefnj Zefnj ZEFNJ zEfNj"
   expect keyboard.compose("9e6n1 9wn1") == "đến đến"
+}
+
+const digit_tones: List<(Char, Tone)> = [
+  ('1', :acute),
+  ('2', :grave),
+  ('3', :hook),
+  ('4', :tilde),
+  ('5', :dot),
+]
+
+test "a capital is typed by a later shortcut if the first is a digit" {
+  shapes = [('6', 'â'), ('6', 'ê'), ('6', 'ô'), ('7', 'ơ'), ('7', 'ư'), ('8', 'ă')]
+  scheme = Scheme.new(digit_tones, shapes, shortcuts: [('9', 'đ'), ('z', 'đ')])
+  expect Keyboard { scheme, convention: :modern }.keystrokes("Đi đi") == "Zi 9i"
+}
+
+test "a letter that would take a mark back is followed by that mark again" {
+  shapes = [('a', 'â'), ('e', 'ê'), ('o', 'ô'), ('u', 'ư'), ('w', 'ơ'), ('w', 'ă'), ('d', 'đ')]
+  doubling = Keyboard { scheme: Scheme.new(digit_tones, shapes), convention: :modern }
+  check_is_typable("cứu", doubling)
+
+  vowels = standard_vowels + [Vowels { letters: "a", endings: ["d"] }]
+  tables = Tables.new(standard_onsets, vowels, standard_endings + [Ending { letters: "d" }])
+  check_is_typable("đad", Keyboard { ..telex_keyboard, tables })
+}
+
+fn check_is_typable(word: Str, keyboard: Keyboard) {
+  keys = keyboard.keystrokes(word)
+  expect keys.is_ascii() and keyboard.compose(keys) == word
+  expect keyboard.keystrokes_lossy(word) == keys
 }
 
 const fragments = " | |.|đ|qu|gi|Th|n|c|s|w|1|o|a|u|y|ò|À|ý|ơ|ừ|ườ|iệ|òa|uý|\u{301}|ñ"
