@@ -54,8 +54,18 @@ const digit_tones: List<(Char, Tone)> = [
   ('5', :dot),
 ]
 
+const digit_shapes: List<(Char, Char)> = [
+  ('6', 'â'),
+  ('6', 'ê'),
+  ('6', 'ô'),
+  ('7', 'ơ'),
+  ('7', 'ư'),
+  ('8', 'ă'),
+  ('9', 'đ'),
+]
+
 test "a capital is typed by a later shortcut if the first is a digit" {
-  shapes = [('6', 'â'), ('6', 'ê'), ('6', 'ô'), ('7', 'ơ'), ('7', 'ư'), ('8', 'ă')]
+  shapes = digit_shapes.filter(pair => pair.1 != 'đ')
   scheme = Scheme.new(digit_tones, shapes, shortcuts: [('9', 'đ'), ('z', 'đ')])
   expect Keyboard { scheme, convention: :modern }.keystrokes("Đi đi") == "Zi 9i"
 }
@@ -124,5 +134,48 @@ test "a scheme whose keys clash with letters never gives wrong keystrokes" (seed
     }
 
     expect keyboard.compose(keys) == word and keyboard.keystrokes_lossy(word) == keys
+  }
+}
+
+// Starts from VNI, and binds a few of these keys at random, ahead of a mark's other keys or in
+// place of them. A change that Scheme.new refuses is skipped.
+fn clashing_scheme(keys: Str, seed: u64) -> Scheme {
+  var rng = random.new(seed), scheme = vni
+  var bound = Bindings { tones: digit_tones, shapes: digit_shapes, shortcuts: [] }
+  for _ in 0..5 {
+    key = rng.choice(keys.char_list()) else panic("no keys")
+    letter = rng.choice("âđôơư".char_list()) else panic("no letters")
+
+    var next = copy bound
+    if rng.below(2) == 0 { next.shapes.retain(pair => pair.1 != letter) }
+    match rng.below(5) {
+      0 => next.tones.insert(0, (key, Tone.all[rng.below(Tone.all.size)]))
+      1 | 2 => next.shortcuts.insert(0, (key, letter))
+      else => next.shapes.insert(0, (key, letter))
+    }
+
+    scheme = Scheme.new(next.tones, next.shapes, next.shortcuts) catch _ { continue }
+    bound = next
+  }
+
+  scheme
+}
+
+data Bindings {
+  tones: List<(Char, Tone)>,
+  shapes: List<(Char, Char)>,
+  shortcuts: List<(Char, Char)>,
+}
+
+test "keystrokes finds keys for any syllable that some keys type" (seed: u64) {
+  keyboard = Keyboard { scheme: clashing_scheme("aoudn7", seed), convention: :modern }
+  var inputs: List<Text> = [""], words = Set<Text>()
+  for _ in 0..4 {
+    inputs = inputs.flat_map(keys => "aoudnD17".char_list().map(key => "{keys}{key}"))
+    words.extend(inputs.map(keys => keyboard.compose(keys)))
+  }
+
+  for word in words {
+    if keyboard.tables.split(word) is not none { check_is_typable(word, keyboard) }
   }
 }
