@@ -16,7 +16,7 @@
 3. Changing convention only moves marks. No letter, capital or tone of my text changes.
 4. Keys that form no valid syllable come out exactly as I typed them.
 5. Typing the keystrokes that I'm given for a text brings that text back, or I'm told which word can't
-   be typed.
+   be typed. I'm never told that of a word that my letters and digits can type.
 6. Typing a key at a time gives the same text as converting all the keys at once.
 
 ## Other rules
@@ -44,4 +44,5 @@
 - Keystrokes have each shape's key after its letter and the tone's key last. Those keys are capitals
   only if the whole syllable is. A word that's no syllable, such as "café", is its own keys.
 - Keystrokes use a letter's shape key in preference to a shortcut, and otherwise the first key listed.
+  If those keys don't type the syllable, it gets any other ASCII keys that do.
 - The standard tables also allow ă and â alone, and the names Kạn, Đắk and Lắk.

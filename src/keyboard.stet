@@ -14,7 +14,8 @@ import ./words { replace_words }
 
 pub data Keyboard { scheme: Scheme, convention: Convention, tables: Tables = standard_tables }
 
-// A word that the keyboard would turn into another, as Telex turns "as" into "á".
+// A word that the keyboard would turn into another, as Telex turns "as" into "á", or a syllable
+// that no ASCII keys type.
 pub data Untypable { word: Text }
 
 Untypable is Shown {
@@ -53,12 +54,14 @@ fn Keyboard.keys_for(self, word: [Char]) -> List<Char>? {
     if @compose_word(word) == word { result is some(keys) and keys == word } else { result is none }
   }
 
-  keys = match @tables.recognize(word) {
-    some(found) => spelling.keys_for(found, @scheme, @tables)
-    none => copy word
+  goal = normalize_word(word, @convention, @tables)
+  found = @tables.recognize(word) else {
+    return if @compose_word(word) == word { copy word } else { none }
   }
 
-  if @compose_word(keys) == normalize_word(word, @convention, @tables) { keys } else { none }
+  usual = spelling.usual_keys(found, @scheme, @tables)
+  if @compose_word(usual) == goal { return usual }
+  spelling.other_keys(found, @scheme, @tables).first_where(keys => @compose_word(keys) == goal)
 }
 
 internal fn Keyboard.compose_word(self, keys: [Char]) -> List<Char> {

@@ -129,6 +129,8 @@ pub table without_shape(letter: Letter) -> Letter {
   else       => letter
 }
 
+pub fn unshaped(word: [Letter]) -> List<Letter> { word.map(letter => without_shape(letter)) }
+
 pub fn has_shape(letter: Letter) -> Bool { without_shape(letter) != letter }
 
 pub table lower(letter: Letter) -> Letter {

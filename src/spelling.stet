@@ -1,14 +1,14 @@
 // Proposes the keys for a syllable.
 
 import ./drafts
-import ./letters { Letter, has_shape, is_upper, without_shape }
+import ./letters { Letter, has_shape, is_upper, unshaped, without_shape }
 import ./scheme { Scheme }
 import ./syllable { Syllable }
 import ./tables { Tables }
 
 // Each shape's key follows its letter, and the tone's key comes last. Those keys are capitals if
 // the whole syllable is, as they would be with caps lock on.
-pub fn keys_for(goal: Syllable, scheme: Scheme, tables: Tables) -> List<Char> {
+pub fn usual_keys(goal: Syllable, scheme: Scheme, tables: Tables) -> List<Char> {
   has_caps_lock = goal.letters.all(letter => is_upper(letter))
   var keys = List<Char>()
   for at, letter in goal.letters {
@@ -36,4 +36,30 @@ fn first_key(letter: Letter, scheme: Scheme) -> Char {
 
 fn cased(key: Char, is_capital: Bool) -> Char {
   if is_capital { key.upper_ascii() } else { key }
+}
+
+const plain_keys = "abcdefghijklmnopqrstuvwxyz0123456789ABCDEFGHIJKLMNOPQRSTUVWXYZ"
+
+// Lists other keys to try, for when the usual ones clash. If any plain keys type the syllable, then
+// one of these does. They're its bare letters, which may come out as typed, and the shortest keys
+// for each draft that has those letters, with any shapes and tone.
+pub fn other_keys(goal: Syllable, scheme: Scheme, tables: Tables) -> List<List<Char>> {
+  bare = unshaped(goal.letters)
+  var found: List<List<Char>> = [bare.map(letter => Char(letter))]
+  var seen = Set<Syllable>(), waiting = Deque<(Syllable, List<Char>)>()
+  waiting.push_back((Syllable { letters: [], tone: :level }, []))
+  while waiting.pop_front() is some((draft, keys)) {
+    if draft.letters.size == bare.size { found.push(keys) }
+    for key in plain_keys.chars {
+      next = drafts.after_key(draft, key, scheme, tables) else continue
+
+      // No later key can remove a letter, or change more than its shape.
+      is_on_course = unshaped(next.letters) == bare.first_items(next.letters.size)
+      if not is_on_course or seen.has(next) { continue }
+      seen.add(next)
+      waiting.push_back((next, copy keys + [key]))
+    }
+  }
+
+  found
 }

@@ -1,7 +1,7 @@
 // The user's tables of syllable parts, which decide what counts as a syllable.
 
 import unicode
-import ./letters { Letter, Tone, has_shape, is_consonant, is_vowel, lower, without_shape }
+import ./letters { Letter, Tone, has_shape, is_consonant, is_vowel, lower, unshaped }
 import ./syllable { Parts, Syllable, has_parts, spells }
 
 // An opening consonant, or "" to allow syllables without one.
@@ -180,5 +180,3 @@ fn spell(entry: Str) -> Spelling? {
 }
 
 fn lowered(word: [Letter]) -> Spelling { word.map(letter => lower(letter)) }
-
-fn unshaped(word: [Letter]) -> Spelling { word.map(letter => without_shape(letter)) }
