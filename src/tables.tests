@@ -38,6 +38,17 @@ test "the vowels that may follow an onset may be in capitals or decomposed" {
   expect tables.accepts("ghế") and not tables.accepts("gha")
 }
 
+test "a row may name an onset or an ending in another case" {
+  vowels = Vowels { letters: "a", endings: ["t"], after: ["đ"] }
+  expect Tables.new([Onset { letters: "Đ" }], [vowels], [Ending { letters: "T" }]).accepts("đạt")
+}
+
+test "two entries for an ending both count, whatever their case" {
+  endings = [Ending { letters: "t", tones: [:acute] }, Ending { letters: "T", tones: [:dot] }]
+  tables = Tables.new([no_onset], [Vowels { letters: "a", endings: ["t"] }], endings)
+  expect tables.accepts(each("át", "ạt"))
+}
+
 test "empty tables allow nothing" { expect not Tables.new([], [], []).accepts("a") }
 
 test "an entry with the wrong kind of letter is refused" {
