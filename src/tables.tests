@@ -134,6 +134,32 @@ fn about_half<T: Owned + Copy>(items: [T], edit rng: random.Rng) -> List<T> {
   chosen
 }
 
+// Puts each entry, and each mention of one, in either case and either normal form.
+fn Rows.respelled(self, seed: u64) -> Rows {
+  var rng = random.new(seed), rows = copy self
+  for edit onset in rows.onsets {
+    respell(edit onset.letters, edit rng)
+    if edit onset.before is some(next) { respell(edit next, edit rng) }
+  }
+
+  for edit row in rows.vowels {
+    respell(edit row.letters, edit rng)
+    for edit name in row.endings { respell(edit name, edit rng) }
+    if edit row.after is some(names) {
+      for edit name in names { respell(edit name, edit rng) }
+    }
+  }
+
+  for edit ending in rows.endings { respell(edit ending.letters, edit rng) }
+
+  rows
+}
+
+fn respell(edit entry: Text, edit rng: random.Rng) {
+  if rng.below(2) == 0 { entry = unicode.upper(entry) }
+  if rng.below(2) == 0 { entry = unicode.nfd(entry) }
+}
+
 fn Rows.syllables(self) -> Set<(Text, Tone)> {
   var found = Set<(Text, Tone)>()
   for onset in @onsets {
@@ -186,4 +212,11 @@ test "the lookups agree with any rows" (seed: u64, is_capital: Bool) {
       expect tables.allows(Syllable { letters: spelled, tone }) == valid.has((word, tone))
     }
   }
+}
+
+test "tables don't depend on the case or the normal form of their rows" (seed: u64) {
+  rows = random_rows(seed)
+  other = rows.respelled(seed)
+  expected = Tables.new(rows.onsets, rows.vowels, rows.endings)
+  expect Tables.new(other.onsets, other.vowels, other.endings) == expected
 }
