@@ -27,6 +27,7 @@
   ending or just one vowel, and otherwise on the last but one, apart from the modern oà, oè and uỳ.
 - The u of qu and the i of gi belong to the onset if another vowel follows. So giếng splits as
   gi + ê + ng, and gìn as g + i + n.
+- A table's entries may be in either case, composed or not, and so may a row's mentions of them.
 - A scheme's keys are ASCII letters or digits, in either case. It needs a key for each of the five
   marks and for each of ă, â, đ, ê, ô, ơ and ư.
 - A mark's key may come anywhere after its letter, or for a tone after the first vowel. A later tone

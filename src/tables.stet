@@ -61,7 +61,7 @@ pub fn Tables.new(onsets: [Onset], vowels: [Vowels], endings: [Ending]) -> Table
   for row in vowels {
     middle = vowel_spelling(row.letters)
     starts = onsets_before(row, onsets)
-    for ending in endings.filter(ending => row.endings.has(ending.letters)) {
+    for ending in endings.filter(ending => lists(row.endings, ending.letters)) {
       end = ending_spelling(ending.letters)
       for start in starts { tables.add(start + copy middle + copy end, ending.tones) }
     }
@@ -134,11 +134,15 @@ fn check_entries(onsets: [Onset], vowels: [Vowels], endings: [Ending]) {
   // A misspelled reference would otherwise drop its syllables silently.
   for row in vowels {
     for name in row.after else [] {
-      if not onsets.any(onset => onset.letters == name) { fail TableError.unlisted_onset(name) }
+      if not onsets.any(onset => is_same(onset.letters, name)) {
+        fail TableError.unlisted_onset(name)
+      }
     }
 
     for name in row.endings {
-      if not endings.any(ending => ending.letters == name) { fail TableError.unlisted_ending(name) }
+      if not endings.any(ending => is_same(ending.letters, name)) {
+        fail TableError.unlisted_ending(name)
+      }
     }
   }
 }
@@ -148,7 +152,7 @@ fn onsets_before(row: Vowels, onsets: [Onset]) -> List<Spelling> {
   var found = List<Spelling>()
   for onset in onsets {
     if onset.before is some(next) and not vowel_spelling(next).has(first_vowel) { continue }
-    if row.after is some(names) and not names.has(onset.letters) { continue }
+    if row.after is some(names) and not lists(names, onset.letters) { continue }
     found.push(onset_spelling(onset.letters))
   }
 
@@ -172,6 +176,11 @@ fn ending_spelling(entry: Str) -> Spelling {
   if found.all(letter => is_consonant(letter)) { return found }
   fail TableError.bad_ending(entry)
 }
+
+fn lists(names: [Text], entry: Str) -> Bool { names.any(name => is_same(entry, name)) }
+
+// Case and normal form don't matter in an entry, so they mustn't where a row names it.
+fn is_same(entry: Str, name: Str) -> Bool { spell(entry) == spell(name) }
 
 fn spell(entry: Str) -> Spelling? {
   var spelling = List<Letter>()
