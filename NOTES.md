@@ -7,8 +7,18 @@
 - **Should a doubled key escape, as it does in many input methods, where "ass" gives "as"?** The spec
   says that keys which form no syllable come out exactly as typed, so here it gives "ass". The price
   is that Telex can't type the word "as", and that "dd" alone stays "dd", since "đ" is no syllable.
+  Nor does "ww" type a w, so Telex can't accent a syllable such as "wê", even if the tables allow it.
 - **Is "gịa" (as in "giặt gịa") a misplaced "giạ"?** The two have the same letters and tone, and
   differ only in where the mark is. It's taken as "giạ", just as "gìa" is taken as "già".
+- **Should an apostrophe inside a word end it?** It does, as any punctuation does, so Telex turns
+  "isn't" into "ín't" and "M'gar" into "M'gả". Keeping such a word whole would save those, but the
+  Mông of "H'Mông" could then not be typed.
+- **Should normalizing leave other scripts exactly as they are?** The spec says that no letter changes.
+  All of the text is composed (NFC), also by keystrokes, which swaps a few characters for ones that
+  Unicode counts as the same. A compatibility ideograph such as U+FA19 becomes U+795E, which may look
+  different. The alternative is to compose only the valid syllables.
+- **Should the standard tables allow k before ô?** They allow Kạn, but not the Kông of "Hồng Kông" and
+  "Mê Kông", so "Koong" stays as typed. Allowing it would also convert foreign words such as "Koo".
 
 ## Rules that must always hold
 1. A syllable that the package writes never has more than one tone mark.
@@ -39,9 +49,10 @@
   is thuở. The horn isn't shared if the tables then refuse the word. In Telex, a w with nothing to
   change types ư.
 - A key that already has accents types its letter and its tone, so "hòan" is typed as hoàn.
-- A preview has accents while more keys could make the word valid. "vieet" shows as viêt, but is
-  finished as vieet, since the standard tables allow only two tones before c, ch, k, p and t. A word
-  that's already valid is shown as it would be finished.
+- A preview has accents while more letters and marks could make the word valid, even if the scheme has
+  no key that could still add them. "vieet" shows as viêt, but is finished as vieet, since the
+  standard tables allow only two tones before c, ch, k, p and t. A word that's already valid is shown
+  as it would be finished.
 - Keystrokes have each shape's key after its letter and the tone's key last. Those keys are capitals
   only if the whole syllable is. A word that's no syllable, such as "café", is its own keys.
 - Keystrokes use a letter's shape key in preference to a shortcut, and otherwise the first key listed.

@@ -34,8 +34,9 @@ pub fn Composer.press(edit self, key: Char) -> Text {
   "{@finish()}{key}"
 }
 
-// Returns the unfinished word, to show at the cursor. It has its accents for as long as more keys
-// could make it valid, so "vieet" shows as viêt, though it would be finished as vieet.
+// Returns the unfinished word, to show at the cursor. It has its accents for as long as more
+// letters and marks could make it valid, so "vieet" shows as viêt, though it would be finished as
+// vieet.
 pub fn Composer.preview(self) -> Text {
   spec word = result.char_list()
   spec scheme = @keyboard.scheme
