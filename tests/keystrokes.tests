@@ -12,6 +12,13 @@ expect telex_keyboard.keystrokes("ĐƯỜNG Đà xoóng thuở") == "DDUWOWNGF D
 expect telex_keyboard.keystrokes("hòa hoà hoa\u{300}") == "hoaf hoaf hoaf"
 expect telex_keyboard.keystrokes("Windows café 100đ") == "Windows café 100đ"
 
+test "keystrokes change no character of another script" {
+  others = "\u{304b}\u{3099} \u{1112}\u{1161}\u{11ab} \u{37e}"
+  (text, keys) = each(("hòa \u{fa19} 10 k\u{2126}", "hoaf \u{fa19} 10 k\u{2126}"), (others, others))
+  expect telex_keyboard.keystrokes(text) == keys
+  expect telex_keyboard.keystrokes_lossy(text) == keys
+}
+
 test "a word that would be typed as another is reported" {
   expect telex_keyboard.keystrokes("tốt as is") fails Untypable { word: "as" }
   expect vni_keyboard.keystrokes("giấy A4") fails Untypable { word: "A4" }

@@ -13,6 +13,8 @@ expect normalize("", :modern, standard_tables) == ""
 test "decomposed text is composed" {
   expect normalize("ho\u{300}a Vie\u{323}\u{302}t cafe\u{301}", :modern, standard_tables)
     == "hoà Việt café"
+
+  expect normalize("ho\u{300}a cafe\u{301}", :modern, standard_tables) == "hoà café"
 }
 
 test "a word that isn't a syllable keeps its marks" {
@@ -65,4 +67,17 @@ test "changing convention changes no word's letters or tones" (picks: List<u8>, 
   for from in Convention.all {
     expect normalize(normalize(text, from, standard_tables), to, standard_tables) == normal
   }
+}
+
+test "normalizing changes no character of another script" {
+  expect normalize("hòa \u{fa19} 10 k\u{2126}", :modern, standard_tables)
+    == "hoà \u{fa19} 10 k\u{2126}"
+
+  text = "\u{304b}\u{3099} \u{1112}\u{1161}\u{11ab} \u{37e}"
+  expect normalize(text, each(Convention.all), standard_tables) == text
+}
+
+test "the Kelvin sign isn't the letter K" {
+  expect standard_tables.split("\u{212a}y\u{300}") is none
+  expect normalize("\u{212a}y\u{300}", :modern, standard_tables) == "\u{212a}ỳ"
 }
