@@ -13,25 +13,24 @@
 - **Should an apostrophe inside a word end it?** It does, as any punctuation does, so Telex turns
   "isn't" into "ín't" and "M'gar" into "M'gả". Keeping such a word whole would save those, but the
   Mông of "H'Mông" could then not be typed.
-- **Should normalizing leave other scripts exactly as they are?** The spec says that no letter changes.
-  All of the text is composed (NFC), also by keystrokes, which swaps a few characters for ones that
-  Unicode counts as the same. A compatibility ideograph such as U+FA19 becomes U+795E, which may look
-  different. The alternative is to compose only the valid syllables.
 - **Should the standard tables allow k before ô?** They allow Kạn, but not the Kông of "Hồng Kông" and
   "Mê Kông", so "Koong" stays as typed. Allowing it would also convert foreign words such as "Koo".
 
 ## Rules that must always hold
 1. A syllable that the package writes never has more than one tone mark.
 2. The mark is on the vowel that my convention calls for, whenever I typed its key.
-3. Changing convention only moves marks. No letter, capital or tone of my text changes.
+3. Normalizing only composes Vietnamese letters and moves the marks of valid syllables. No letter,
+   capital or tone changes, and all else in my text comes back code point for code point.
 4. Keys that form no valid syllable come out exactly as I typed them.
-5. Typing the keystrokes that I'm given for a text brings that text back, or I'm told which word can't
-   be typed. I'm never told that of a word that my letters and digits can type.
+5. Typing the keystrokes that I'm given brings back my text as normalized, or I'm told which word
+   can't be typed. I'm never told that of a word that my letters and digits can type.
 6. Typing a key at a time gives the same text as converting all the keys at once.
 
 ## Other rules
 - A word is a run of letters and digits in any script, with their combining marks. It's converted
   only if all of it is one syllable, so "3af9" and "Vieetjnam" stay as typed.
+- Only a vowel has a tone mark, so ñ and ś aren't Vietnamese letters, and keep any marks that follow
+  them as given. An n followed by a combining tilde is still composed, into ñ.
 - A word may come straight after any emoji. A keycap such as 1️⃣ is still a digit to the word before it.
 - A mark goes on the last vowel that has a shape. With none, it goes on the last vowel if there's an
   ending or just one vowel, and otherwise on the last but one, apart from the modern oà, oè and uỳ.

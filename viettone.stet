@@ -38,8 +38,9 @@ pub const standard_onsets: List<Onset> = standard.standard_onsets
 pub const standard_vowels: List<Vowels> = standard.standard_vowels
 pub const standard_endings: List<Ending> = standard.standard_endings
 
-// Returns the text in composed form (NFC), with each syllable's mark where the convention puts it.
-// Words that aren't valid syllables keep their marks where they are.
+// Returns the text with its Vietnamese letters composed (NFC), and each syllable's mark where the
+// convention puts it. Words that aren't valid syllables keep their marks where they are, and all
+// other characters come back exactly as given.
 pub fn normalize(text: Str, convention: Convention, valid: Tables) -> Text {
   normalizing.normalize(text, convention, valid)
 }

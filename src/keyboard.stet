@@ -1,6 +1,6 @@
 // Turns keystrokes into text, and text back into keystrokes.
 
-import unicode
+import ./combining { compose_letters }
 import ./drafts
 import ./harms { has_letters_of, has_tone_of }
 import ./key_rules { type_out }
@@ -30,14 +30,14 @@ pub fn Keyboard.compose(self, keys: Str) -> Text {
 // Returns keys that compose to this text, as normalized for the keyboard's convention. A word that
 // isn't a valid syllable is its own keys, so it keeps any accents.
 pub fn Keyboard.keystrokes(self, text: Str) -> Text fails Untypable {
-  replace_words(unicode.nfc(text), word => {
+  replace_words(compose_letters(text), word => {
     Text.from_chars(@keys_for(word.char_list()) else fail Untypable { word })
   })
 }
 
 // Like keystrokes, but leaves an untypable word as it is, though typing it gives something else.
 pub fn Keyboard.keystrokes_lossy(self, text: Str) -> Text {
-  replace_words(unicode.nfc(text), word => {
+  replace_words(compose_letters(text), word => {
     keys = @keys_for(word.char_list()) else return word
     Text.from_chars(keys)
   })

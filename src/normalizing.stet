@@ -1,13 +1,13 @@
 // Moves the tone marks of existing text.
 
-import unicode
+import ./combining { compose_letters }
 import ./letters { Tone, without_tone }
 import ./syllable { Convention, carries, is_written }
 import ./tables { Tables }
 import ./words { replace_words }
 
 pub fn normalize(text: Str, convention: Convention, tables: Tables) -> Text {
-  replace_words(unicode.nfc(text), word => {
+  replace_words(compose_letters(text), word => {
     Text.from_chars(normalize_word(word.char_list(), convention, tables))
   })
 }

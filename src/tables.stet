@@ -1,6 +1,7 @@
 // The user's tables of syllable parts, which decide what counts as a syllable.
 
 import unicode
+import ./combining { compose_letters }
 import ./letters { Letter, Tone, has_shape, is_consonant, is_vowel, lower, unshaped }
 import ./syllable { Parts, Syllable, has_parts, spells }
 
@@ -72,13 +73,13 @@ pub fn Tables.new(onsets: [Onset], vowels: [Vowels], endings: [Ending]) -> Table
 
 // Returns the parts of one syllable, or none if the word isn't a valid syllable.
 pub fn Tables.split(self, word: Str) -> Parts? {
-  claim if @recognize(unicode.nfc(word).char_list()) is some(valid) {
+  claim if @recognize(compose_letters(word).char_list()) is some(valid) {
     result is some(parts) and has_parts(valid, parts)
   } else {
     result is none
   }
 
-  found = try @recognize(unicode.nfc(word).char_list())
+  found = try @recognize(compose_letters(word).char_list())
   found.parts()
 }
 

@@ -1,6 +1,7 @@
 // Finds the words in a text.
 
 import unicode
+import ./combining { is_combining_mark }
 
 // Whether a character is part of a word. `previous` is the last character of the word that it would
 // continue, or none if it would start one.
@@ -8,7 +9,7 @@ pub fn is_in_word(c: Char, previous: Char?) -> Bool {
   // A combining mark goes with what it sits on. In a word it has to count, or the word could be
   // given a tone mark in front of one that it already has. But many emoji end in one too, and the
   // keycap that makes an emoji of a digit ends its word.
-  if unicode.category(c) is :nonspacing_mark | :spacing_mark | :enclosing_mark {
+  if is_combining_mark(c) {
     return previous is not none and not (previous == emoji_selector and c == keycap)
   }
 

@@ -86,3 +86,13 @@ test "a character's neighbors don't affect whether it's composed" (picks: List<(
   tables = Tables.new([], [], [])
   check_every_call(text, expected, Keyboard { ..vni_keyboard, tables })
 }
+
+test "each Vietnamese letter is composed with one mark, or with two in either order" {
+  first = each(marks)
+  for letter in vietnamese {
+    for second in [""] + marks.map(mark => "{mark}") {
+      cluster = "{letter}{first}{second}"
+      check_every_call(cluster, unicode.nfc(cluster), vni_keyboard)
+    }
+  }
+}

@@ -20,10 +20,10 @@ table Word       | keys: Str      | modern: Str    | traditional: Str {
   underline      | "af\u{332}òa"  | "af\u{332}òa"  | "af\u{332}òa"
 }
 
-// NFKC would change the last two, and NFC doesn't.
-const gaps = " \t\r\n\u{0},.-_'/@’…\u{200b}🙂\u{a0}™".char_list()
+// NFKC would change the last four, and NFC the last two.
+const gaps = " \t\r\n\u{0},.-_'/@’…\u{200b}🙂\u{a0}™\u{37e}\u{2000}".char_list()
 
-data Sample { keys: Text = "", modern: Text = "", traditional: Text = "" }
+data Sample { keys: Text = "", modern: Text = "", traditional: Text = "", decomposed: Text = "" }
 
 fn sample(pieces: [(Word, u8)], last: Word) -> Sample {
   var text = Sample {}
@@ -36,6 +36,7 @@ fn Sample.add(edit self, word: Word, gap: Str) {
   @keys.add(word.keys + gap)
   @modern.add(word.modern + gap)
   @traditional.add(word.traditional + gap)
+  @decomposed.add(unicode.nfd(word.traditional) + gap)
 }
 
 fn check_every_call(text: Sample) {
@@ -45,7 +46,7 @@ fn check_every_call(text: Sample) {
   for key in text.keys.chars { typed.add(composer.press(key)) }
   expect typed + composer.finish() == text.modern
 
-  for written in [text.modern, text.traditional, unicode.nfd(text.traditional)] {
+  for written in [text.modern, text.traditional, text.decomposed] {
     expect normalize(written, :modern, standard_tables) == text.modern
     expect normalize(written, :traditional, standard_tables) == text.traditional
     expect keyboard.keystrokes(written) == text.keys
@@ -89,9 +90,8 @@ test "every emoji is a gap between words" {
 test "a combining mark belongs to what's before it, and never to the next word" {
   base = each("", " ", "❤", "#\u{fe0f}")
   for mark in chars_with("Combining_Mark") {
-    gap = unicode.nfc("{base}{mark}")
     var text = Sample {}
-    text.add(:nothing, gap)
+    text.add(:nothing, "{base}{mark}")
     text.add(:disputed, "")
     check_every_call(text)
 
@@ -108,7 +108,7 @@ test "a long text, and a long word, are handled to the end" {
   check_every_call(sample(List.filled(5_000, (Word.disputed, u8(0))), :shaped))
 
   long = "hoaf".repeat(5_000)
-  check_every_call(Sample { keys: long, modern: long, traditional: long })
+  check_every_call(Sample { keys: long, modern: long, traditional: long, decomposed: long })
   expect keyboard.compose("hoa" + "fs".repeat(5_000)) == "hoá"
 }
 
