@@ -59,7 +59,7 @@ test "each gap ends a word, and is kept" {
 }
 
 test "a word may come straight after an emoji" {
-  emoji = each("❤\u{fe0f}", "✔\u{fe0f}", "ℹ\u{fe0f}", "1\u{fe0f}\u{20e3}")
+  emoji = each("❤\u{fe0f}", "✔\u{fe0f}", "ℹ\u{fe0f}", "1\u{fe0f}\u{20e3}", "1\u{20e3}")
   var text = Sample {}
   text.add(:nothing, emoji)
   text.add(:disputed, "")
