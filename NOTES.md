@@ -31,7 +31,9 @@
   only if all of it is one syllable, so "3af9" and "Vieetjnam" stay as typed.
 - Only a vowel has a tone mark, so ñ and ś aren't Vietnamese letters, and keep any marks that follow
   them as given. An n followed by a combining tilde is still composed, into ñ.
-- A word may come straight after any emoji. A keycap such as 1️⃣ is still a digit to the word before it.
+- A word may come straight after any emoji. A keycap such as 1️⃣, on any of 0 to 9, acts alike in every
+  call with or without its U+FE0F. It's still a digit to the word before it, and never a key. The
+  composer makes that word final at the keycap's U+20E3.
 - A mark goes on the last vowel that has a shape. With none, it goes on the last vowel if there's an
   ending or just one vowel, and otherwise on the last but one, apart from the modern oà, oè and uỳ.
 - The u of qu and the i of gi belong to the onset if another vowel follows. So giếng splits as

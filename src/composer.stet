@@ -4,11 +4,11 @@ import ./drafts
 import ./key_rules { show_as, type_out }
 import ./keyboard { Keyboard }
 import ./syllable { Syllable, has_at_most_one_mark, is_written }
-import ./words { is_in_word }
+import ./words { place_of }
 
 // Holds the keys of the word that's being typed.
 pub type Composer { keyboard: Keyboard, keys: List<Char> }
-  claim every at in 0..@keys.size { is_in_word(@keys[at], @keys.get(at - 1)) }
+  claim every at in 0..@keys.size { place_of(@keys[at], @keys.get(at - 1)) == :inside }
   claim every pub method { identical(@keyboard, old @keyboard) }
 
 pub fn Composer.new(take keyboard: Keyboard) -> Composer {
@@ -20,18 +20,26 @@ pub fn Composer.new(take keyboard: Keyboard) -> Composer {
 // Returns the text that this key makes final. That's empty until a key such as a space ends the
 // word, and then it's the word followed by that key.
 pub fn Composer.press(edit self, key: Char) -> Text {
-  claim if is_in_word(key, (old @keys).last()) {
-    @keys == old @keys + [key] and result.is_empty()
-  } else {
-    @keys.is_empty() and result == "{Text.from_chars(@keyboard.compose_word(old @keys))}{key}"
+  claim match place_of(key, (old @keys).last()) {
+    :inside => @keys == old @keys + [key] and result.is_empty()
+    :last =>
+      @keys.is_empty() and result == Text.from_chars(@keyboard.compose_word(old @keys + [key]))
+    :outside =>
+      @keys.is_empty() and result == "{Text.from_chars(@keyboard.compose_word(old @keys))}{key}"
   }
 
-  if is_in_word(key, @keys.last()) {
-    @keys.push(key)
-    return ""
+  match place_of(key, @keys.last()) {
+    :inside => {
+      @keys.push(key)
+      ""
+    }
+    :last => {
+      word = Text.from_chars(@keyboard.compose_word(copy @keys + [key]))
+      @keys.clear()
+      word
+    }
+    :outside => "{@finish()}{key}"
   }
-
-  "{@finish()}{key}"
 }
 
 // Returns the unfinished word, to show at the cursor. It has its accents for as long as more

@@ -3,19 +3,26 @@
 import unicode
 import ./combining { is_combining_mark }
 
-// Whether a character is part of a word. `previous` is the last character of the word that it would
-// continue, or none if it would start one.
-pub fn is_in_word(c: Char, previous: Char?) -> Bool {
+// A character is in a word that may go on, is the last of its word, or is in no word.
+pub type Place = inside | last | outside
+
+// `previous` is the last character of the word that `c` would continue, or none if it would start
+// one.
+pub fn place_of(c: Char, previous: Char?) -> Place {
   // A combining mark goes with what it sits on. In a word it has to count, or the word could be
-  // given a tone mark in front of one that it already has. But many emoji end in one too, and the
-  // keycap that makes an emoji of a digit ends its word.
+  // given a tone mark in front of one that it already has. But many emoji end in one too.
   if is_combining_mark(c) {
-    return previous is not none and not (previous == emoji_selector and c == keycap)
+    base = previous else return :outside
+
+    // A keycap ends its word, with or without a selector. It has to be in that word, or its digit
+    // could be taken for a key.
+    ends_keycap = c == keycap and (base is '0'..='9' or base == emoji_selector)
+    return if ends_keycap { :last } else { :inside }
   }
 
   // Digits count even where they aren't keys, so that the "af" of a code such as 3af9 is left
   // alone. Unicode files one emoji, ℹ, as a letter.
-  unicode.is_digit(c) or (unicode.is_letter(c) and c != 'ℹ')
+  if unicode.is_digit(c) or (unicode.is_letter(c) and c != 'ℹ') { :inside } else { :outside }
 }
 
 const emoji_selector = '\u{fe0f}'
@@ -26,14 +33,20 @@ pub fn replace_words<E>(text: Str, replacement: fn(Str) -> Text fails E) -> Text
   var output = "", start = 0
   var previous: Char? = none
   for (at, c) in unicode.char_indices(text) {
-    if is_in_word(c, previous) {
-      previous = c
-      continue
+    after = at + c.utf8_size()
+    match place_of(c, previous) {
+      :inside => {
+        previous = c
+        continue
+      }
+      :last => output.add(replacement(text[start..after]))
+      :outside => {
+        if start < at { output.add(replacement(text[start..at])) }
+        output.push_char(c)
+      }
     }
 
-    if start < at { output.add(replacement(text[start..at])) }
-    output.push_char(c)
-    start = at + c.utf8_size()
+    start = after
     previous = none
   }
 
