@@ -45,6 +45,12 @@ test "keys that already have accents join in" {
   expect typed("hòan viêtj đuwowcj hóàn") == "hoàn việt được hoàn"
 }
 
+test "a k may come before ô, but not before a plain o" {
+  expect typed("Hoongf Koong, Pa Koo, soong Koon") == "Hồng Kông, Pa Kô, sông Kôn"
+  expect typed("Hong Kong, Kon Tum, kos") == "Hong Kong, Kon Tum, kos"
+  expect typed("Kongo Congo") == "Kông Công"
+}
+
 test "keys that form no syllable come out as typed" {
   keys = "Windows software address class off boss ass keep book part hocf dd www zz 3af9 vieetj1"
     + " café hoas\u{300} 日本語 🙂"

@@ -8,6 +8,7 @@ const vni_keyboard = Keyboard { scheme: vni, convention: :modern }
 
 expect telex_keyboard.keystrokes("Tiếng Việt, được chứ?") == "Tieengs Vieetj, dduwowcj chuws?"
 expect vni_keyboard.keystrokes("Tiếng Việt, được chứ?") == "Tie6ng1 Vie6t5, d9u7o7c5 chu71?"
+expect vni_keyboard.keystrokes("Mê Kông") == "Me6 Ko6ng"
 expect telex_keyboard.keystrokes("ĐƯỜNG Đà xoóng thuở") == "DDUWOWNGF Ddaf xooongs thuowr"
 expect telex_keyboard.keystrokes("hòa hoà hoa\u{300}") == "hoaf hoaf hoaf"
 expect telex_keyboard.keystrokes("Windows café 100đ") == "Windows café 100đ"

@@ -39,6 +39,9 @@ expect standard_tables.split("Trường")
 expect standard_tables.split("qua\u{309}")
   == Parts { onset: "qu", vowels: "a", ending: "", tone: :hook }
 
+expect standard_tables.split("Kông")
+  == Parts { onset: "K", vowels: "ô", ending: "ng", tone: :level }
+
 expect standard_tables.split("street") is none
 expect standard_tables.split("xin chào") is none
 
