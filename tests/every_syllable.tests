@@ -3,7 +3,7 @@
 // composing to Unicode.
 
 import unicode
-import viettone { Composer, Convention, Keyboard, Tone, normalize, telex, vni }
+import viettone { Composer, Convention, Keyboard, Onset, Tables, Tone, normalize, telex, vni }
 import viettone { standard_endings, standard_onsets, standard_tables, standard_vowels }
 
 // Vowels with their endings, which may come after any onset.
@@ -34,7 +34,7 @@ fn goes_before(onset: Str, vowel: Char) -> Bool {
   is_front = vowel is 'e' | 'ê' | 'i'
   match onset {
     "c" | "ng" => not is_front and vowel != 'y'
-    "k" => is_front or vowel is 'y' | 'a'
+    "k" => is_front or vowel is 'y' | 'a' | 'ô'
     "g" => vowel is not 'e' | 'ê' | 'y'
     "gh" | "ngh" => is_front
     "gi" => vowel is not 'i' | 'y'
@@ -104,6 +104,12 @@ test "the standard rows allow the model's syllables, and no others" {
   expected = Set.of(all_syllables(:modern))
   expect expected.difference(allowed).keys() == []
   expect allowed.difference(expected).keys() == []
+}
+
+test "tables that are made from the standard rows have every standard syllable" {
+  onsets_with_kr = standard_onsets + [Onset { letters: "kr" }]
+  tables = Tables.new(onsets_with_kr, standard_vowels, standard_endings)
+  expect all_syllables(:modern).filter(word => tables.split(word) is none) == []
 }
 
 test "every syllable is normalized from either convention, composed or not" {

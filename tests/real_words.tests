@@ -20,7 +20,7 @@ const by_rhyme = """
 
 const by_onset = """
   ăn bà cá căn cân con cô cơ cũ cứ chim dài đỏ gà gặp gần gì gỗ gợi gọi gũi gừng ghe ghế ghi
-  già giặt giận giẻ giếng gió giỗ giờ giục giữ hè kem kể kim ký khó lá mây nắng
+  già giặt giận giẻ giếng gió giỗ giờ giục giữ hè kem kể kim ký Kô Kôn Kông khó lá mây nắng
   ngã ngắn ngân ngon ngô ngờ ngu ngựa nghe nghề nghĩ nhỏ pin phở
   quà quăng quân quen quê quí quốc quở quý rồi sông tay thơ trời vui xa
   """
