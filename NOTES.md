@@ -13,8 +13,6 @@
 - **Should an apostrophe inside a word end it?** It does, as any punctuation does, so Telex turns
   "isn't" into "ín't" and "M'gar" into "M'gả". Keeping such a word whole would save those, but the
   Mông of "H'Mông" could then not be typed.
-- **Should the standard tables allow k before ô?** They allow Kạn, but not the Kông of "Hồng Kông" and
-  "Mê Kông", so "Koong" stays as typed. Allowing it would also convert foreign words such as "Koo".
 
 ## Rules that must always hold
 1. A syllable that the package writes never has more than one tone mark.
@@ -59,3 +57,6 @@
 - Keystrokes use a letter's shape key in preference to a shortcut, and otherwise the first key listed.
   If those keys don't type the syllable, it gets any other ASCII keys that do.
 - The standard tables also allow ă and â alone, and the names Kạn, Đắk and Lắk.
+- The standard rows allow k before every rhyme that begins with ô, as in Hồng Kông, so Telex turns
+  "Kongo" into Kông. A k before a plain o is no syllable, so "kos" is previewed as kó, on its way to
+  kố, but is finished as typed.

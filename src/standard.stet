@@ -10,7 +10,7 @@ const free_onsets: List<Onset> =
 
 const restricted_onsets: List<Onset> = [
   Onset { letters: "c", before: "aăâoôơuư" },
-  Onset { letters: "k", before: "aeêiy" },  // The a is for names such as Bắc Kạn.
+  Onset { letters: "k", before: "aeêiôy" },  // The a and ô are for names: Bắc Kạn, Mê Kông.
   Onset { letters: "g", before: "aăâioôơuư" },
   Onset { letters: "gh", before: "eêi" },
   Onset { letters: "gi", before: "aăâeêoôơuư" },
