@@ -88,6 +88,17 @@ test "a letter that would take a mark back is followed by that mark again" {
   check_is_typable("đad", Keyboard { ..telex_keyboard, tables })
 }
 
+test "the search for keys reaches the last digits and letters" {
+  scheme = Scheme.new(
+    tones: [('1', :acute), ('2', :grave), ('3', :hook), ('4', :tilde), ('9', :dot)],
+    shapes: [('a', 'â'), ('e', 'ê'), ('o', 'ô'), ('u', 'ư'), ('w', 'ơ'), ('w', 'ă'), ('d', 'đ')],
+  )
+
+  keyboard = Keyboard { scheme, convention: :modern }
+  expect keyboard.keystrokes("lựu xưu") == "luuuu9 xuuuu"
+  check_is_typable(each("lựu", "xưu"), keyboard)
+}
+
 fn check_is_typable(word: Str, keyboard: Keyboard) {
   keys = keyboard.keystrokes(word)
   expect keys.is_ascii() and keyboard.compose(keys) == word
