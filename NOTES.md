@@ -1,18 +1,7 @@
 # Notes
 
 ## Open questions
-- **Should existing text with two tone marks on one syllable, such as "hóàn", be repaired?** The spec
-  says both that a syllable never has two marks and that no tone is changed. Dropping either mark
-  would be a guess, so such a word doesn't count as a syllable, and normalizing leaves it alone.
-- **Should a doubled key escape, as it does in many input methods, where "ass" gives "as"?** The spec
-  says that keys which form no syllable come out exactly as typed, so here it gives "ass". The price
-  is that Telex can't type the word "as", and that "dd" alone stays "dd", since "đ" is no syllable.
-  Nor does "ww" type a w, so Telex can't accent a syllable such as "wê", even if the tables allow it.
-- **Is "gịa" (as in "giặt gịa") a misplaced "giạ"?** The two have the same letters and tone, and
-  differ only in where the mark is. It's taken as "giạ", just as "gìa" is taken as "già".
-- **Should an apostrophe inside a word end it?** It does, as any punctuation does, so Telex turns
-  "isn't" into "ín't" and "M'gar" into "M'gả". Keeping such a word whole would save those, but the
-  Mông of "H'Mông" could then not be typed.
+None.
 
 ## Rules that must always hold
 1. A syllable that the package writes never has more than one tone mark.
@@ -27,6 +16,10 @@
 ## Other rules
 - A word is a run of letters and digits in any script, with their combining marks. It's converted
   only if all of it is one syllable, so "3af9" and "Vieetjnam" stay as typed.
+- An apostrophe ends a word, as any punctuation does. So "H'Mông" can be typed, and Telex turns "isn't"
+  into "ín't".
+- A word with two tone marks, such as "hóàn", is no syllable, and normalizing doesn't repair it.
+- "gịa" is taken as a misplaced "giạ", just as "gìa" is taken as "già".
 - Only a vowel has a tone mark, so ñ and ś aren't Vietnamese letters, and keep any marks that follow
   them as given. An n followed by a combining tilde is still composed, into ñ.
 - A word may come straight after any emoji. A keycap such as 1️⃣, on any of 0 to 9, acts alike in every
@@ -37,6 +30,7 @@
 - The u of qu and the i of gi belong to the onset if another vowel follows. So giếng splits as
   gi + ê + ng, and gìn as g + i + n.
 - A table's entries may be in either case, composed or not, and so may a row's mentions of them.
+  Unlike a text, an entry is put in NFC as a whole, so a Kelvin sign in one is read as k.
 - A scheme's keys are ASCII letters or digits, in either case. It needs a key for each of the five
   marks and for each of ă, â, đ, ê, ô, ơ and ư.
 - A mark's key may come anywhere after its letter, or for a tone after the first vowel. A later tone
@@ -44,6 +38,8 @@
 - A key is tried as a mark, as taking its mark back and typing itself, as a shortcut, and as a letter.
   The first that can still lead to a valid spelling wins. So "xoong" is xông and "xooong" is xoong.
   A shape is tried on the last letter first, so "hoawc" is hoặc and "muaw" is mưa.
+- A doubled key doesn't escape, so "ass" and "boss" stay as typed. So Telex can't type the word "as",
+  nor accent a syllable such as "wê" even if the tables allow it, and "dd" alone stays "dd".
 - One horn does for both letters of ươ when more letters follow: "thuowng" is thương, and "thuowr"
   is thuở. The horn isn't shared if the tables then refuse the word. In Telex, a w with nothing to
   change types ư.

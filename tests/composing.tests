@@ -59,6 +59,8 @@ test "keys that form no syllable come out as typed" {
   expect vni_keyboard.compose("mp3 a11 h2o 1a win10") == "mp3 a11 h2o 1a win10"
 }
 
+test "an apostrophe ends a word" { expect typed("H'Moong isn't") == "H'Mông ín't" }
+
 test "the digit on a keycap isn't taken for a key" {
   keys = each("so1\u{fe0f}\u{20e3}", "so1\u{20e3}")
   expect vni_keyboard.compose(keys) == keys

@@ -8,6 +8,7 @@ expect normalize("Hoà bình, sức khoẻ: THUÝ!", :traditional, standard_tabl
   == "Hòa bình, sức khỏe: THÚY!"
 
 expect normalize("qúa hòan tòan", :traditional, standard_tables) == "quá hoàn toàn"
+expect normalize("giặt gịa", each(Convention.all), standard_tables) == "giặt giạ"
 expect normalize("", :modern, standard_tables) == ""
 
 test "decomposed text is composed" {
