@@ -1,17 +1,22 @@
 # Notes
 
 ## Open questions
-None.
+1. Does a piece such as `dd\` give đ if my tables have no syllable with đ? It does for now, since the
+   ticket doesn't make that depend on the tables, and 100đ is no syllable in any of them.
+2. Is the piece before a final escape still unfinished in a preview? For now it isn't, since no later
+   key can join it. So `vieet\` shows as vieet, as it would be finished, and not as viêt.
 
 ## Rules that must always hold
 1. A syllable that the package writes never has more than one tone mark.
 2. The mark is on the vowel that my convention calls for, whenever I typed its key.
 3. Normalizing only composes Vietnamese letters and moves the marks of valid syllables. No letter,
    capital or tone changes, and all else in my text comes back code point for code point.
-4. Keys that form no valid syllable come out exactly as I typed them.
+4. Keys that form no valid syllable come out exactly as I typed them, unless an escape is among them.
 5. Typing the keystrokes that I'm given brings back my text as normalized, or I'm told which word
-   can't be typed. I'm never told that of a word that my letters and digits can type.
+   can't be typed. I'm never told that of a word that my letters and digits can type. With an
+   escape key, every text has keystrokes.
 6. Typing a key at a time gives the same text as converting all the keys at once.
+7. Keys with no escape among them give just what they give on a keyboard with no escape key.
 
 ## Other rules
 - A word is a run of letters and digits in any script, with their combining marks. It's converted
@@ -24,7 +29,8 @@ None.
   them as given. An n followed by a combining tilde is still composed, into ñ.
 - A word may come straight after any emoji. A keycap such as 1️⃣, on any of 0 to 9, acts alike in every
   call with or without its U+FE0F. It's still a digit to the word before it, and never a key. The
-  composer makes that word final at the keycap's U+20E3.
+  composer makes that word final at the keycap's U+20E3, unless an escape is holding it back. Then
+  each of its code points is a key for backspace to take back.
 - A mark goes on the last vowel that has a shape. With none, it goes on the last vowel if there's an
   ending or just one vowel, and otherwise on the last but one, apart from the modern oà, oè and uỳ.
 - The u of qu and the i of gi belong to the onset if another vowel follows. So giếng splits as
@@ -38,8 +44,9 @@ None.
 - A key is tried as a mark, as taking its mark back and typing itself, as a shortcut, and as a letter.
   The first that can still lead to a valid spelling wins. So "xoong" is xông and "xooong" is xoong.
   A shape is tried on the last letter first, so "hoawc" is hoặc and "muaw" is mưa.
-- A doubled key doesn't escape, so "ass" and "boss" stay as typed. So Telex can't type the word "as",
-  nor accent a syllable such as "wê" even if the tables allow it, and "dd" alone stays "dd".
+- A doubled key doesn't escape, so "ass" and "boss" stay as typed. So without an escape, Telex can't
+  type the word "as", nor accent a syllable such as "wê" even if the tables allow it, and "dd" alone
+  stays "dd".
 - One horn does for both letters of ươ when more letters follow: "thuowng" is thương, and "thuowr"
   is thuở. The horn isn't shared if the tables then refuse the word. In Telex, a w with nothing to
   change types ư.
@@ -49,10 +56,38 @@ None.
   standard tables allow only two tones before c, ch, k, p and t. A word that's already valid is shown
   as it would be finished.
 - Keystrokes have each shape's key after its letter and the tone's key last. Those keys are capitals
-  only if the whole syllable is. A word that's no syllable, such as "café", is its own keys.
+  only if the whole syllable is. With no escape key, a word that's no syllable, such as "café", is its
+  own keys.
 - Keystrokes use a letter's shape key in preference to a shortcut, and otherwise the first key listed.
   If those keys don't type the syllable, it gets any other ASCII keys that do.
 - The standard tables also allow ă and â alone, and the names Kạn, Đắk and Lắk.
 - The standard rows allow k before every rhyme that begins with ô, as in Hồng Kông, so Telex turns
   "Kongo" into Kông. A k before a plain o is no syllable, so "kos" is previewed as kó, on its way to
   kố, but is finished as typed.
+
+### The escape key, here `\`
+- It may be any ASCII character from ! to ~ but a letter or digit. Any other is refused, and the error
+  names it. By default there's none. Normalizing and splitting ignore it.
+- Two escapes in a row, paired from the left, type one, as ordinary punctuation. The other rules are
+  for a single escape.
+- An escape just before a word, and not inside one, is dropped. It starts keeping, or stops it. Any
+  Unicode white space stops it too. Kept keys come out as typed, apart from this rule and the last.
+- When I'm not keeping, an escape inside a word or at its end cuts the word. The escapes are dropped,
+  and each piece is converted as a word by itself. A piece whose keys make only đ or Đ gives that.
+- If a cut word's letters then spell one syllable, which the tables allow with some tone, it has only
+  the last of its tone marks, where my convention puts it.
+- A cut word with a combining mark, even straight after an escape, comes out exactly as typed.
+- Any other escape types itself, as ordinary punctuation. That includes one inside a kept word.
+- A keycap ends its word, so an escape after it is inside no word, and `1️⃣\list` gives 1️⃣list.
+- Once I press an escape, its word and all that follows stay unfinished, until white space or
+  finishing. Backspace takes back any of these keys as if never pressed. Finishing stops keeping.
+- A preview follows the typing rules. But a word or piece at the cursor that isn't kept is shown as
+  any unfinished word is, and such a piece of only đ as đ.
+- Keystrokes double each escape character in my text.
+- They cut an accented word that's no syllable into pieces with ASCII keys, if that types it where it
+  stands. Each piece's keys type just that piece, and a syllable has its usual keys. The first piece
+  is the longest that lets the rest be typed, then the second, and so on.
+- Only a lone đ or Đ ends in an escape. Before an escape character it can't, so it's its own key.
+- Any other word has the keys that it has with no escape key, or if it has none is kept, as normalized.
+- Keystrokes start keeping only just before a word that needs it, and stop it only just before a word
+  whose keys differ from the word.
