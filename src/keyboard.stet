@@ -2,6 +2,7 @@
 
 import ./combining { compose_letters }
 import ./drafts
+import ./escaping { EscapeKey }
 import ./harms { has_letters_of, has_tone_of }
 import ./key_rules { type_out }
 import ./normalizing { normalize_word }
@@ -12,7 +13,12 @@ import ./syllable { Convention, Syllable, has_at_most_one_mark, is_written }
 import ./tables { Tables }
 import ./words { replace_words }
 
-pub data Keyboard { scheme: Scheme, convention: Convention, tables: Tables = standard_tables }
+pub data Keyboard {
+  scheme: Scheme,
+  convention: Convention,
+  tables: Tables = standard_tables,
+  escape: EscapeKey? = none,
+}
 
 // A word that the keyboard would turn into another, as Telex turns "as" into "á", or a syllable
 // that no ASCII keys type.
@@ -22,8 +28,10 @@ Untypable is Shown {
   fn text(self) -> Text { "\"{@word}\" can't be typed with this key scheme" }
 }
 
-// Converts each word whose keys form a valid syllable. All else comes out exactly as it was typed.
+// Converts each word whose keys form a valid syllable. All else comes out exactly as it was typed,
+// unless it has an escape.
 pub fn Keyboard.compose(self, keys: Str) -> Text {
+  if @escape is some(escape) { return escaping.compose(keys.char_list(), escape.key, self) }
   replace_words(keys, word => Text.from_chars(@compose_word(word.char_list())))
 }
 
