@@ -1,9 +1,10 @@
 // Types keys that may have escapes among them.
 
 import ./keyboard { Keyboard }
+import ./pieces
 import ./words { place_of }
 
-// A key that keeps a word as it's typed.
+// A key that keeps a word as it's typed, or cuts it into pieces that are converted separately.
 pub type EscapeKey { pub readonly key: Char }
   claim can_be_escape(@key)
 
@@ -28,7 +29,8 @@ spec fn can_be_escape(c: Char) -> Bool { c is '!'..='/' | ':'..='@' | '['..='`' 
 pub fn compose(keys: [Char], escape: Char, keyboard: Keyboard) -> Text {
   var output = List<Char>(), is_keeping = false, at = 0
 
-  // The word that's being read, and its last character. A kept word goes straight to the output.
+  // The word that's being read, with any escapes that cut it, and its last key that's no escape. A
+  // kept word goes straight to the output.
   var word = List<Char>()
   var previous: Char? = none
   while keys.get(at) is some(key) {
@@ -39,6 +41,9 @@ pub fn compose(keys: [Char], escape: Char, keyboard: Keyboard) -> Text {
       } else if previous is none and starts_word(keys[at..]) {
         is_keeping = not is_keeping
         continue
+      } else if previous is not none and not is_keeping {
+        word.push(key)
+        continue
       }
     }
 
@@ -48,7 +53,7 @@ pub fn compose(keys: [Char], escape: Char, keyboard: Keyboard) -> Text {
     is_in_word = place != :outside and not is_keeping
     if is_in_word { word.push(key) }
     if place != :inside and not word.is_empty() {
-      output.append(keyboard.compose_word(word))
+      output.append(convert(word, escape, keyboard))
       word.clear()
     }
 
@@ -56,7 +61,12 @@ pub fn compose(keys: [Char], escape: Char, keyboard: Keyboard) -> Text {
     if key.is_space() { is_keeping = false }
   }
 
-  Text.from_chars(output + keyboard.compose_word(word))
+  Text.from_chars(output + convert(word, escape, keyboard))
+}
+
+fn convert(word: [Char], escape: Char, keyboard: Keyboard) -> List<Char> {
+  if word.has(escape) { return pieces.compose_cut_word(word, escape, keyboard) }
+  keyboard.compose_word(word)
 }
 
 fn starts_word(keys: [Char]) -> Bool {

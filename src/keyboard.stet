@@ -93,7 +93,7 @@ internal fn Keyboard.compose_word(self, keys: [Char]) -> List<Char> {
   found.write(@convention)
 }
 
-fn Keyboard.syllable_for(self, keys: [Char]) -> Syllable? {
+internal fn Keyboard.syllable_for(self, keys: [Char]) -> Syllable? {
   claim every typed: Syllable { (result == typed) == type_out(keys, typed, @scheme, @tables) }
 
   draft = try drafts.from_keys(keys, @scheme, @tables)

@@ -87,6 +87,8 @@ internal fn Tables.allows(self, syllable: Syllable) -> Bool {
   @tones.get(lowered(syllable.letters)) is some(tones) and tones.has(syllable.tone)
 }
 
+internal fn Tables.allows_some_tone(self, word: [Letter]) -> Bool { @tones.has(lowered(word)) }
+
 // Reads a word in composed form, if it's a valid syllable.
 internal fn Tables.recognize(self, word: [Char]) -> Syllable? {
   claim if result is some(valid) { spells(word, valid) and @allows(valid) }

@@ -1,4 +1,5 @@
-import viettone { BadEscapeKey, EscapeKey, Keyboard, Untypable, telex }
+import viettone { BadEscapeKey, Ending, EscapeKey, Keyboard, Onset, Tables, Untypable, Vowels }
+import viettone { telex, vni }
 
 const plain = Keyboard { scheme: telex, convention: :traditional }
 
@@ -56,4 +57,46 @@ test "an escape after a keycap is inside no word" {
   check_types("{keycap}\\list", "{keycap}list")
   check_types("\\as{keycap}\\list", "as{keycap}lít")
   check_types("as{keycap}\\ as", "as{keycap}\\ á")
+}
+
+test "an escape in a word cuts it into pieces" {
+  check_types(`Kr\oong moo\ddun N\DD-CP H\DD\ND 100\dd dd\/c`, "Krông môđun NĐ-CP HĐND 100đ đ/c")
+  check_types(`gia6y1 \A4, D9\H`, "giấy A4, ĐH", with_escape(keyboard: Keyboard {
+    ..plain,
+    scheme: vni,
+  }))
+
+  check_types(`a\s list\ loo\gics as\日\af vieet\x as\\\`, `as lít lôgíc á日à vieetx á\\`)
+}
+
+test "only a piece of a cut word gives a lone đ" {
+  check_types(`dd\ Dd\ dD\ đ\ dd dd\\ \dd\ ddd\ ddx\`, `đ Đ đ đ dd dd\ dd\ ddd ddx`)
+}
+
+test "a cut word that spells one syllable has only its last mark, in its place" {
+  modern = with_escape(keyboard: Keyboard { ..plain, convention: :modern })
+  check_types(`hos\afn hof\a oo\too \hòa`, "hoàn hoà ôtô hòa", modern)
+  check_types(`ho\af HOF\AS\N q\us\a gif\a`, "hòa HOÁN quá già")
+
+  // The tables allow these letters, though not with this tone.
+  check_types(`hof\at hos\af\t hóàt\ vi\ee\t`, "hoàt hoàt hoàt viêt")
+
+  // These letters spell no syllable.
+  check_types(`as\af hof\a\x hof\a\1`, "áà hòax hòa1")
+}
+
+test "a cut word with a combining mark comes out as typed" {
+  keys = each("af\\\u{301}", "af\\\u{301}\\as", "a\u{301}\\dd\\", "dd\\1\u{20e3}")
+  check_types("{keys} as", "{keys} á")
+  check_types(keys, keys)
+
+  // In a kept word the escape is punctuation, so the mark is in no word.
+  check_types("\\as\\\u{301}\\as", "as\\\u{301}á")
+}
+
+test "a cut word follows the keyboard's tables, which needn't have a đ" {
+  vowels = [Vowels { letters: "oa", endings: [""] }, Vowels { letters: "o", endings: [""] }]
+  tables = Tables.new([Onset { letters: "kr" }], vowels, [Ending { letters: "" }])
+  own = with_escape(keyboard: Keyboard { scheme: telex, convention: :modern, tables })
+  check_types(`krof\a hò\a x\as 100\dd`, "kroà hòa xas 100đ", own)
 }

@@ -1,0 +1,54 @@
+// Converts a word that escapes cut into pieces.
+
+import ./combining { is_combining_mark }
+import ./drafts
+import ./keyboard { Keyboard }
+import ./letters { Letter, Tone, tone_of, without_tone }
+import ./scheme { Scheme }
+import ./syllable { Syllable }
+import ./tables { Ending, Onset, Tables, Vowels }
+
+// The keys are one word, with its escapes.
+pub fn compose_cut_word(keys: [Char], escape: Char, keyboard: Keyboard) -> List<Char> {
+  if keys.any(key => is_combining_mark(key)) { return keys }
+
+  var word = List<Char>()
+  for piece in keys.split_where(key => key == escape) {
+    word.append(compose_piece(piece, keyboard))
+  }
+
+  with_one_mark(word, keyboard)
+}
+
+fn compose_piece(keys: [Char], keyboard: Keyboard) -> List<Char> {
+  if keyboard.syllable_for(keys) is some(found) { return found.write(keyboard.convention) }
+  if lone_d(keys, keyboard.scheme) is some(letter) { [Char(letter)] } else { keys }
+}
+
+// A key is only read as đ by tables that have one. The user's may not, and 100đ mustn't need them
+// to.
+const d_tables: Tables = Tables.new(
+  [Onset { letters: "đ" }],
+  [Vowels { letters: "a", endings: [""] }],
+  [Ending { letters: "" }],
+) catch e {
+  panic("{e}")
+}
+
+// Returns đ or Đ, if that's all that the keys make.
+fn lone_d(keys: [Char], scheme: Scheme) -> Letter? {
+  draft = try drafts.from_keys(keys, scheme, d_tables)
+  if draft.letters is ['đ' | 'Đ'] { draft.letters[0] } else { none }
+}
+
+// Pieces that join into one syllable may each have a mark, or have it on the wrong vowel.
+fn with_one_mark(word: [Char], keyboard: Keyboard) -> List<Char> {
+  var found = List<Letter>(), tone = Tone.level
+  for c in word {
+    found.push(Letter.of(without_tone(c)) else return word)
+    if tone_of(c) != :level { tone = tone_of(c) }
+  }
+
+  if not keyboard.tables.allows_some_tone(found) { return word }
+  Syllable { letters: found, tone }.write(keyboard.convention)
+}
