@@ -1,6 +1,5 @@
 // Takes keys one at a time, as an input method does.
 
-import ./drafts
 import ./key_rules { show_as, type_out }
 import ./keyboard { Keyboard }
 import ./syllable { Syllable, has_at_most_one_mark, is_written }
@@ -63,23 +62,9 @@ pub fn Composer.preview(self) -> Text {
     word == @keyboard.compose_word(@keys)
   }
 
-  found = @syllable_to_show()
-  chars = if found is some(each) { each.write(@keyboard.convention) } else { copy @keys }
+  chars = @keyboard.preview_word(@keys)
   proof words.chars_come_back(chars)
   Text.from_chars(chars)
-}
-
-fn Composer.syllable_to_show(self) -> Syllable? {
-  claim every shown: Syllable {
-    (result == shown) == show_as(@keys, shown, @keyboard.scheme, @keyboard.tables)
-  }
-
-  tables = @keyboard.tables
-  draft = try drafts.from_keys(@keys, @keyboard.scheme, tables)
-  candidates = drafts.completions(draft)
-  candidates.first_where(each => tables.allows(each))
-    else candidates.first_where(each => tables.can_begin(each.letters))
-    else draft
 }
 
 // Takes back the last key, which may have been a mark. Returns false if the word has no keys, and

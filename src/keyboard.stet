@@ -4,7 +4,7 @@ import ./combining { compose_letters }
 import ./drafts
 import ./escaping { EscapeKey }
 import ./harms { has_letters_of, has_tone_of }
-import ./key_rules { type_out }
+import ./key_rules { show_as, type_out }
 import ./normalizing { normalize_word }
 import ./scheme { Scheme }
 import ./spelling
@@ -98,4 +98,20 @@ internal fn Keyboard.syllable_for(self, keys: [Char]) -> Syllable? {
 
   draft = try drafts.from_keys(keys, @scheme, @tables)
   drafts.completions(draft).first_where(candidate => @tables.allows(candidate))
+}
+
+// Shows the keys of a word that isn't finished.
+internal fn Keyboard.preview_word(self, keys: [Char]) -> List<Char> {
+  found = @syllable_to_show(keys) else return keys
+  found.write(@convention)
+}
+
+fn Keyboard.syllable_to_show(self, keys: [Char]) -> Syllable? {
+  claim every shown: Syllable { (result == shown) == show_as(keys, shown, @scheme, @tables) }
+
+  draft = try drafts.from_keys(keys, @scheme, @tables)
+  candidates = drafts.completions(draft)
+  candidates.first_where(each => @tables.allows(each))
+    else candidates.first_where(each => @tables.can_begin(each.letters))
+    else draft
 }
