@@ -26,7 +26,11 @@ pub fn EscapeKey.new(key: Char) -> EscapeKey fails BadEscapeKey {
 
 spec fn can_be_escape(c: Char) -> Bool { c is '!'..='/' | ':'..='@' | '['..='`' | '{'..='~' }
 
-pub fn compose(keys: [Char], escape: Char, keyboard: Keyboard) -> Text {
+// Whether more keys may still join a word or a piece.
+pub type Stage = finished | unfinished
+
+// The stage is that of the word or piece that the keys end in.
+pub fn compose(keys: [Char], escape: Char, keyboard: Keyboard, stage: Stage) -> Text {
   var output = List<Char>(), is_keeping = false, at = 0
 
   // The word that's being read, with any escapes that cut it, and its last key that's no escape. A
@@ -53,7 +57,7 @@ pub fn compose(keys: [Char], escape: Char, keyboard: Keyboard) -> Text {
     is_in_word = place != :outside and not is_keeping
     if is_in_word { word.push(key) }
     if place != :inside and not word.is_empty() {
-      output.append(convert(word, escape, keyboard))
+      output.append(convert(word, escape, keyboard, :finished))
       word.clear()
     }
 
@@ -61,12 +65,18 @@ pub fn compose(keys: [Char], escape: Char, keyboard: Keyboard) -> Text {
     if key.is_space() { is_keeping = false }
   }
 
-  Text.from_chars(output + convert(word, escape, keyboard))
+  Text.from_chars(output + convert(word, escape, keyboard, stage))
 }
 
-fn convert(word: [Char], escape: Char, keyboard: Keyboard) -> List<Char> {
-  if word.has(escape) { return pieces.compose_cut_word(word, escape, keyboard) }
-  keyboard.compose_word(word)
+fn convert(word: [Char], escape: Char, keyboard: Keyboard, stage: Stage) -> List<Char> {
+  if word.has(escape) {
+    return pieces.compose_cut_word(word, escape, keyboard, stage)
+  }
+
+  match stage {
+    :finished => keyboard.compose_word(word)
+    :unfinished => keyboard.preview_word(word)
+  }
 }
 
 fn starts_word(keys: [Char]) -> Bool {

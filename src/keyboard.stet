@@ -31,7 +31,10 @@ Untypable is Shown {
 // Converts each word whose keys form a valid syllable. All else comes out exactly as it was typed,
 // unless it has an escape.
 pub fn Keyboard.compose(self, keys: Str) -> Text {
-  if @escape is some(escape) { return escaping.compose(keys.char_list(), escape.key, self) }
+  if @escape is some(escape) {
+    return escaping.compose(keys.char_list(), escape.key, self, :finished)
+  }
+
   replace_words(keys, word => Text.from_chars(@compose_word(word.char_list())))
 }
 

@@ -2,27 +2,38 @@
 
 import ./combining { is_combining_mark }
 import ./drafts
+import ./escaping { Stage }
 import ./keyboard { Keyboard }
 import ./letters { Letter, Tone, tone_of, without_tone }
 import ./scheme { Scheme }
 import ./syllable { Syllable }
 import ./tables { Ending, Onset, Tables, Vowels }
 
-// The keys are one word, with its escapes.
-pub fn compose_cut_word(keys: [Char], escape: Char, keyboard: Keyboard) -> List<Char> {
+// The keys are one word, with its escapes. The stage is that of its last piece.
+pub fn compose_cut_word(
+  keys: [Char],
+  escape: Char,
+  keyboard: Keyboard,
+  stage: Stage,
+) -> List<Char> {
   if keys.any(key => is_combining_mark(key)) { return keys }
 
+  all = keys.split_where(key => key == escape)
   var word = List<Char>()
-  for piece in keys.split_where(key => key == escape) {
-    word.append(compose_piece(piece, keyboard))
+  for at, piece in all {
+    word.append(compose_piece(piece, keyboard, if at == all.size - 1 { stage } else { :finished }))
   }
 
   with_one_mark(word, keyboard)
 }
 
-fn compose_piece(keys: [Char], keyboard: Keyboard) -> List<Char> {
+fn compose_piece(keys: [Char], keyboard: Keyboard, stage: Stage) -> List<Char> {
   if keyboard.syllable_for(keys) is some(found) { return found.write(keyboard.convention) }
-  if lone_d(keys, keyboard.scheme) is some(letter) { [Char(letter)] } else { keys }
+  if lone_d(keys, keyboard.scheme) is some(letter) { return [Char(letter)] }
+  match stage {
+    :finished => keys
+    :unfinished => keyboard.preview_word(keys)
+  }
 }
 
 // A key is only read as đ by tables that have one. The user's may not, and 100đ mustn't need them

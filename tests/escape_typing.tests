@@ -1,5 +1,5 @@
-import viettone { BadEscapeKey, Ending, EscapeKey, Keyboard, Onset, Tables, Untypable, Vowels }
-import viettone { telex, vni }
+import viettone { BadEscapeKey, Composer, Ending, EscapeKey, Keyboard, Onset, Tables, Untypable }
+import viettone { Vowels, telex, vni }
 
 const plain = Keyboard { scheme: telex, convention: :traditional }
 
@@ -9,6 +9,15 @@ fn with_escape(key: Char = '\\', keyboard: Keyboard = plain) -> Keyboard {
 
 fn check_types(keys: Str, text: Str, keyboard: Keyboard = with_escape()) {
   expect keyboard.compose(keys) == text
+
+  var composer = Composer.new(keyboard)
+  expect press_all(edit composer, keys) + composer.finish() == text
+}
+
+fn press_all(edit composer: Composer, keys: Str) -> Text {
+  var final = ""
+  for key in keys.chars { final.add(composer.press(key)) }
+  final
 }
 
 const punctuation = "!\"#$%&'()*+,-./:;<=>?@[\\]^_`\{|}~"
@@ -99,4 +108,53 @@ test "a cut word follows the keyboard's tables, which needn't have a đ" {
   tables = Tables.new([Onset { letters: "kr" }], vowels, [Ending { letters: "" }])
   own = with_escape(keyboard: Keyboard { scheme: telex, convention: :modern, tables })
   check_types(`krof\a hò\a x\as 100\dd`, "kroà hòa xas 100đ", own)
+
+  var composer = Composer.new(own)
+  expect press_all(edit composer, `100\dd`) == "" and composer.preview() == "100đ"
+}
+
+test "a preview follows the rules, with the word or piece at the cursor unfinished" {
+  (keys, shown) = each(
+    (`\`, `\`),
+    (`\\`, `\`),
+    (`\list,`, "list,"),
+    (`\vieet`, "vieet"),
+    (`Kr\oot`, "Krôt"),
+    (`oot\oot`, "ootôt"),
+    (`Kr\oot\`, "Kroot"),
+    (`Kr\oot,`, "Kroot,"),
+    (`\as,\vieet`, "as,viêt"),
+    (`vieet\\vieet`, `vieet\viêt`),
+    (`N\DD`, "NĐ"),
+    (`hof\an`, "hoàn"),
+    ("af\\\u{301}", "af\\\u{301}"),
+  )
+
+  var composer = Composer.new(with_escape())
+  expect press_all(edit composer, keys) == "" and composer.preview() == shown
+}
+
+test "after an escape, only white space makes anything final" {
+  var composer = Composer.new(with_escape())
+  expect press_all(edit composer, "as,\\list,1\u{20e3}") == "á,"
+  expect composer.press('\u{a0}') == "list,1\u{20e3}\u{a0}" and composer.preview() == ""
+  expect press_all(edit composer, `\list,`) == "" and composer.press(' ') == "list, "
+  expect press_all(edit composer, "list,") == "lít,"
+}
+
+test "backspace takes back any unfinished key, as if it was never pressed" {
+  var composer = Composer.new(with_escape()), shown = List<Text>()
+  expect press_all(edit composer, `list\`) == ""
+  expect composer.backspace() and composer.preview() == "lít"
+  expect composer.press(',') == "lít,"
+
+  expect press_all(edit composer, `as\\\as,`) == ""
+  while composer.backspace() { shown.push(composer.preview()) }
+  expect shown == [`á\as`, `á\a`, `á\\`, `á\`, "á", "á", "a", ""]
+}
+
+test "finishing stops keeping" {
+  var composer = Composer.new(with_escape())
+  expect press_all(edit composer, `\a`) == "" and composer.finish() == "a"
+  expect press_all(edit composer, "as ") == "á "
 }
