@@ -2,6 +2,7 @@
 
 import ./combining { compose_letters }
 import ./drafts
+import ./escaped_keys
 import ./escaping { EscapeKey }
 import ./harms { has_letters_of, has_tone_of }
 import ./key_rules { show_as, type_out }
@@ -38,9 +39,13 @@ pub fn Keyboard.compose(self, keys: Str) -> Text {
   replace_words(keys, word => Text.from_chars(@compose_word(word.char_list())))
 }
 
-// Returns keys that compose to this text, as normalized for the keyboard's convention. A word that
-// isn't a valid syllable is its own keys, so it keeps any accents.
+// Returns keys that compose to this text, as normalized for the keyboard's convention. With no
+// escape key, a word that isn't a valid syllable is its own keys, so it keeps any accents. With
+// one, this never fails.
 pub fn Keyboard.keystrokes(self, text: Str) -> Text fails Untypable {
+  claim @escape is none or succeeds
+
+  if @escape is some(escape) { return escaped_keys.keystrokes(text, escape.key, self) }
   replace_words(compose_letters(text), word => {
     Text.from_chars(@keys_for(word.char_list()) else fail Untypable { word })
   })
@@ -48,6 +53,7 @@ pub fn Keyboard.keystrokes(self, text: Str) -> Text fails Untypable {
 
 // Like keystrokes, but leaves an untypable word as it is, though typing it gives something else.
 pub fn Keyboard.keystrokes_lossy(self, text: Str) -> Text {
+  if @escape is some(escape) { return escaped_keys.keystrokes(text, escape.key, self) }
   replace_words(compose_letters(text), word => {
     keys = @keys_for(word.char_list()) else return word
     Text.from_chars(keys)
@@ -55,7 +61,7 @@ pub fn Keyboard.keystrokes_lossy(self, text: Str) -> Text {
 }
 
 // A user's scheme and tables can clash in many ways, so the keys are tried before they're returned.
-fn Keyboard.keys_for(self, word: [Char]) -> List<Char>? {
+internal fn Keyboard.keys_for(self, word: [Char]) -> List<Char>? {
   claim if result is some(keys) {
     @compose_word(keys) == normalize_word(word, @convention, @tables)
   }

@@ -54,5 +54,22 @@ pub fn replace_words<E>(text: Str, replacement: fn(Str) -> Text fails E) -> Text
   output
 }
 
+// Returns what's before the first word, that word, and what's after it.
+pub fn first_word(text: Str) -> (Str, Str, Str)? {
+  (gap, rest) = unicode.split_prefix_where(text, c => place_of(c, none) == :outside)
+  if rest.is_empty() { return none }
+
+  var end = 0
+  var previous: Char? = none
+  for c in rest.chars {
+    place = place_of(c, previous)
+    if place != :outside { end += c.utf8_size() }
+    if place != :inside { break }
+    previous = c
+  }
+
+  (gap, rest[..end], rest[end..])
+}
+
 // This lets a claim about a Text speak of the characters that it was made from.
 pub proof fn chars_come_back(chars: [Char]) { claim Text.from_chars(chars).char_list() == chars }
