@@ -1,4 +1,4 @@
-// Converts a word that escapes cut into pieces.
+// Converts a word that escapes cut into pieces, and finds the keys of a piece.
 
 import ./combining { is_combining_mark }
 import ./drafts
@@ -6,6 +6,7 @@ import ./escaping { Stage }
 import ./keyboard { Keyboard }
 import ./letters { Letter, Tone, tone_of, without_tone }
 import ./scheme { Scheme }
+import ./spelling
 import ./syllable { Syllable }
 import ./tables { Ending, Onset, Tables, Vowels }
 
@@ -34,6 +35,23 @@ fn compose_piece(keys: [Char], keyboard: Keyboard, stage: Stage) -> List<Char> {
     :finished => keys
     :unfinished => keyboard.preview_word(keys)
   }
+}
+
+// Returns ASCII keys that type just this piece.
+pub fn keys_for_piece(piece: [Char], keyboard: Keyboard) -> List<Char>? {
+  if piece is ['đ' | 'Đ'] { return keys_for_d(Letter(piece[0]), keyboard) }
+  keys = try keyboard.keys_for(piece)
+  if are_ascii(keys) and compose_piece(keys, keyboard, :finished) == piece { keys } else { none }
+}
+
+pub fn are_ascii(chars: [Char]) -> Bool { chars.all(c => c <= '\u{7f}') }
+
+fn keys_for_d(letter: Letter, keyboard: Keyboard) -> List<Char>? {
+  goal = Syllable { letters: [letter], tone: :level }
+  usual = spelling.usual_keys(goal, keyboard.scheme, d_tables)
+  if compose_piece(usual, keyboard, :finished) == [Char(letter)] { return usual }
+  spelling.other_keys(goal, keyboard.scheme, d_tables)
+    .first_where(keys => compose_piece(keys, keyboard, :finished) == [Char(letter)])
 }
 
 // A key is only read as đ by tables that have one. The user's may not, and 100đ mustn't need them

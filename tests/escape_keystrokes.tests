@@ -47,3 +47,43 @@ test "a kept word is normalized" {
   check_keys("ho\u{301}a\u{300}n", `\hóàn`)
   check_keys("HÒĂNG", `\HOẰNG`, with_escape(shortcut_scheme()))
 }
+
+test "an accented word that's no syllable is cut into pieces" {
+  check_keys("Krông môđun NĐ-CP HĐND 100đ đ/c", `Kr\oong moo\ddun N\DD-CP H\DD\ND 100\dd dd\/c`)
+  check_keys("giấy A4, ĐH", `gia6y1 \A4, D9\H`, with_escape(vni))
+  check_keys("café lôgíc", `ca\f\es loo\gics`)
+  check_keys("cafe\u{301} test/Krông", `ca\f\es \test/\Kr\oong`)
+  check_keys("ĐH 100đ", `Z\H 100\9`, with_escape(shortcut_scheme()))
+}
+
+test "each piece's keys type just that piece" {
+  check_keys("ddé hàt viêt xoongé", `d\des haf\t vi\ee\t xooong\es`)
+
+  // The keys of hoà would type hòa.
+  check_keys("hòax hoàx", `hoaf\x ho\af\x`)
+}
+
+test "a piece is shorter if that lets the rest be typed" {
+  // A lone w would type ư.
+  check_keys("áiw", `as\iw`)
+}
+
+test "a word that no pieces type is its own keys, or is kept" {
+  check_keys("wé hòat Zoé日 é\u{332}x", "wé hòat Zoé日 é\u{332}x")
+  check_keys("hóàn hòas", `\hóàn hoaf\s`)
+  check_keys("ĂĂ", "ĂĂ", with_escape(shortcut_scheme()))
+}
+
+test "a lone đ isn't cut if an escape character follows it" {
+  check_keys(`đ\a`, `đ\\a`)
+  check_keys(`Đ \đ NĐ\ as/đ\ as/đ/as`, `DD\ \\dd\ N\DD\\ \as/đ\\ \as/\dd\/\as`)
+}
+
+test "a long word is cut in time" {
+  check_keys("é".repeat(2_000) + "x", `es\`.repeat(2_000) + "x")
+  check_keys("x".repeat(20_000) + "é", "x".repeat(20_000) + `\es`)
+  check_keys("w" + "é" + "x".repeat(20_000), "w" + "é" + "x".repeat(20_000))
+
+  // From each a, all the keys up to the é type one letter.
+  check_keys("aw".repeat(5_000) + "é", `a\w` + "aw".repeat(4_999) + `\es`)
+}

@@ -1,0 +1,104 @@
+// Finds where to cut an accented word that's no syllable, so that ASCII keys type it.
+
+import ./drafts
+import ./keyboard { Keyboard }
+import ./letters { Letter, without_tone }
+import ./pieces { are_ascii, compose_cut_word, keys_for_piece }
+import ./syllable { Syllable }
+import ./tables { Tables }
+
+// Returns the pieces' keys, with escapes between them. The first piece is the longest that lets the
+// rest be typed, then the second, and so on.
+pub fn cut_keys(word: [Char], escape: Char, keyboard: Keyboard) -> List<Char>? {
+  claim if result is some(keys) { compose_cut_word(keys, escape, keyboard, :finished) == word }
+
+  if are_ascii(word) or keyboard.tables.recognize(word) is not none { return none }
+  if word.any(c => c > '\u{7f}' and Letter.of(without_tone(c)) is none) { return none }
+
+  ends = piece_ends(word, keyboard)
+  var keys = List<Char>(), start = 0
+  while start < word.size {
+    end = try ends[start]
+    if start > 0 { keys.push(escape) }
+    keys.append(keys_for_piece(word[start..end], keyboard) else panic("each piece has keys"))
+    start = end
+  }
+
+  // A lone đ has no other piece to be cut from.
+  if word.size == 1 { keys.push(escape) }
+
+  // Joining the pieces may move or drop a mark, as it does in hóàn.
+  if compose_cut_word(keys, escape, keyboard, :finished) == word { keys } else { none }
+}
+
+// This works back from the end of the word, so it always knows which rests can be typed.
+type Search {
+  // For each place, where its longest piece ends, or none if the rest can't be typed from there.
+  ends: List<Int?>,
+  // The furthest place whose rest can be typed, with nothing but ASCII on the way there.
+  furthest: Int?,
+  // For a place and a draft, the start of the long piece that got there with that draft.
+  seen: Map<(Int, Syllable), Int> = Map(),
+}
+
+fn piece_ends(word: [Char], keyboard: Keyboard) -> List<Int?> {
+  var search = Search { ends: List<Int?>.filled(word.size, none), furthest: word.size }
+  search.ends.push(word.size)
+  for start in reverse 0..word.size {
+    if word[start] > '\u{7f}' { search.furthest = none }
+    limit = start + short_size(word[start..], keyboard.tables)
+    end = search.long_end(word, start, limit, keyboard)
+      else search.short_end(word, start, limit, keyboard)
+    search.ends[start] = end
+    if end is not none and search.furthest is none { search.furthest = start }
+  }
+
+  search.ends
+}
+
+// A piece that's longer than this isn't a syllable, and isn't the two keys of a đ.
+fn short_size(rest: [Char], tables: Tables) -> Int {
+  var begun = List<Letter>()
+  for c in rest {
+    letter = Letter.of(without_tone(c)) else break
+    if not tables.can_begin(copy begun + [letter]) { break }
+    begun.push(letter)
+  }
+
+  min(max(begun.size, 2), rest.size)
+}
+
+fn Search.short_end(self, word: [Char], start: Int, limit: Int, keyboard: Keyboard) -> Int? {
+  for end in reverse start + 1..=limit {
+    if @ends[end] is not none and keys_for_piece(word[start..end], keyboard) is not none {
+      return end
+    }
+  }
+
+  none
+}
+
+// A long piece has to be its own keys, so they mustn't type a syllable. They're read just once,
+// since trying each end in turn would take minutes for a word that has thousands of mark keys.
+fn Search.long_end(edit self, word: [Char], start: Int, limit: Int, keyboard: Keyboard) -> Int? {
+  furthest = try @furthest
+  if furthest <= limit { return none }
+
+  tables = keyboard.tables
+  var draft = drafts.from_keys(word[start..limit], keyboard.scheme, tables) else return furthest
+  var best: Int? = none
+  for end in limit + 1..=furthest {
+    draft = drafts.after_key(draft, word[end - 1], keyboard.scheme, tables) else return furthest
+
+    // From here on, these keys do what they did for the other piece.
+    other = @seen.get_or_insert((end, draft), start)
+    if other != start {
+      return if @ends[other] is some(last) and last >= end { last } else { best }
+    }
+
+    is_syllable = drafts.completions(draft).any(candidate => tables.allows(candidate))
+    if @ends[end] is not none and not is_syllable { best = end }
+  }
+
+  best
+}
