@@ -91,7 +91,7 @@ fn Search.long_end(edit self, word: [Char], start: Int, limit: Int, keyboard: Ke
     draft = drafts.after_key(draft, word[end - 1], keyboard.scheme, tables) else return furthest
 
     // From here on, these keys do what they did for the other piece.
-    other = @seen.get_or_insert((end, draft), start)
+    other = @seen.get_or_insert((end, copy draft), start)
     if other != start {
       return if @ends[other] is some(last) and last >= end { last } else { best }
     }

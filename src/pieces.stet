@@ -7,7 +7,7 @@ import ./keyboard { Keyboard }
 import ./letters { Letter, Tone, tone_of, without_tone }
 import ./scheme { Scheme }
 import ./spelling
-import ./syllable { Syllable }
+import ./syllable { Syllable, has_at_most_one_mark, is_written }
 import ./tables { Ending, Onset, Tables, Vowels }
 
 // The keys are one word, with its escapes. The stage is that of its last piece.
@@ -17,6 +17,17 @@ pub fn compose_cut_word(
   keyboard: Keyboard,
   stage: Stage,
 ) -> List<Char> {
+  claim if keys.any(key => is_combining_mark(key)) { result == keys }
+
+  // However a syllable was cut, it never ends up with two marks.
+  claim if not keys.any(key => is_combining_mark(key)) {
+    every spelling: List<Letter> {
+      if has_letters(result, spelling) and keyboard.tables.allows_some_tone(spelling) {
+        has_at_most_one_mark(result)
+      }
+    }
+  }
+
   if keys.any(key => is_combining_mark(key)) { return keys }
 
   all = keys.split_where(key => key == escape)
@@ -72,12 +83,51 @@ fn lone_d(keys: [Char], scheme: Scheme) -> Letter? {
 
 // Pieces that join into one syllable may each have a mark, or have it on the wrong vowel.
 fn with_one_mark(word: [Char], keyboard: Keyboard) -> List<Char> {
+  claim result.size == word.size
+  claim every i in 0..word.size { without_tone(result[i]) == without_tone(word[i]) }
+
+  // A syllable has the last tone, where the convention puts it, and no other word is touched.
+  claim every joined: Syllable {
+    if has_letters(word, joined.letters)
+        and keyboard.tables.allows_some_tone(joined.letters)
+        and is_last_tone(word, joined.tone) {
+      is_written(result, joined, keyboard.convention)
+    }
+  }
+
+  claim every spelling: List<Letter> {
+    if has_letters(word, spelling) and keyboard.tables.allows_some_tone(spelling) {
+      has_at_most_one_mark(result)
+    }
+  }
+
+  claim result == word or any spelling: List<Letter> {
+    has_letters(word, spelling) and keyboard.tables.allows_some_tone(spelling)
+  }
+
   var found = List<Letter>(), tone = Tone.level
-  for c in word {
+  for at, c in word {
+    invariant has_letters(word[..at], found) and is_last_tone(word[..at], tone)
+
     found.push(Letter.of(without_tone(c)) else return word)
     if tone_of(c) != :level { tone = tone_of(c) }
   }
 
   if not keyboard.tables.allows_some_tone(found) { return word }
   Syllable { letters: found, tone }.write(keyboard.convention)
+}
+
+spec fn has_letters(word: [Char], spelling: [Letter]) -> Bool {
+  word.size == spelling.size and every i in 0..word.size { without_tone(word[i]) == spelling[i] }
+}
+
+// The word's last mark is this tone's, or it has no mark and the tone is level.
+spec fn is_last_tone(word: [Char], tone: Tone) -> Bool {
+  if tone == :level {
+    return every c in word { tone_of(c) == :level }
+  }
+
+  any at in 0..word.size {
+    tone_of(word[at]) == tone and every i in at + 1..word.size { tone_of(word[i]) == :level }
+  }
 }
