@@ -3,7 +3,6 @@
 pub module
 
 import ./src/composer
-import ./src/escaping
 import ./src/keyboard
 import ./src/letters
 import ./src/normalizing
@@ -27,8 +26,7 @@ pub type Untypable = keyboard.Untypable
 pub type Composer = composer.Composer
 pub type Scheme = scheme.Scheme
 pub type SchemeError = scheme.SchemeError
-pub type EscapeKey = escaping.EscapeKey
-pub type BadEscapeKey = escaping.BadEscapeKey
+pub type BadEscapeKey = scheme.BadEscapeKey
 
 // The two common key schemes. For "Việt", Telex types "Vieetj" and VNI types "Vie6t5".
 pub const telex: Scheme = scheme.telex

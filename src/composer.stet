@@ -15,7 +15,7 @@ pub type Composer {
   held: List<Char>,
 }
   claim every at in 0..@keys.size { place_of(@keys[at], @keys.get(at - 1)) == :inside }
-  claim @held.is_empty() or @keyboard.escape?.key == @held[0]
+  claim @held.is_empty() or @keyboard.scheme.escape_key() == @held[0]
   claim every pub method { identical(@keyboard, old @keyboard) }
 
 pub fn Composer.new(take keyboard: Keyboard) -> Composer {
@@ -28,7 +28,7 @@ pub fn Composer.new(take keyboard: Keyboard) -> Composer {
 // word, and then it's the word followed by that key. After an escape, only white space makes
 // anything final.
 pub fn Composer.press(edit self, key: Char) -> Text {
-  spec has_escape = not (old @held).is_empty() or (old @keyboard).escape?.key == key
+  spec has_escape = not (old @held).is_empty() or (old @keyboard).scheme.escape_key() == key
   claim if not has_escape {
     @held.is_empty() and match place_of(key, (old @keys).last()) {
       :inside => @keys == old @keys + [key] and result.is_empty()
@@ -47,7 +47,7 @@ pub fn Composer.press(edit self, key: Char) -> Text {
     @keys.is_empty() and @held.is_empty() and result == "{(old self).with_escapes(:finished)}{key}"
   }
 
-  if not @held.is_empty() or @keyboard.escape?.key == key {
+  if not @held.is_empty() or @keyboard.scheme.escape_key() == key {
     if key.is_space() { return "{@finish()}{key}" }
     @held.push(key)
     return ""

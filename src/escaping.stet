@@ -4,28 +4,6 @@ import ./keyboard { Keyboard }
 import ./pieces
 import ./words { place_of }
 
-// A key that keeps a word as it's typed, or cuts it into pieces that are converted separately.
-pub type EscapeKey { pub readonly key: Char }
-  claim can_be_escape(@key)
-
-// A character that was refused as an escape key.
-pub data BadEscapeKey { key: Char }
-
-BadEscapeKey is Shown {
-  fn text(self) -> Text {
-    "the escape key '{@key}' has to be an ASCII character from ! to ~, and no letter or digit"
-  }
-}
-
-pub fn EscapeKey.new(key: Char) -> EscapeKey fails BadEscapeKey {
-  claim if can_be_escape(key) { succeeds and result.key == key } else { fails }
-
-  if key is not '!'..='~' or key is 'a'..='z' | 'A'..='Z' | '0'..='9' { fail BadEscapeKey { key } }
-  EscapeKey { key }
-}
-
-spec fn can_be_escape(c: Char) -> Bool { c is '!'..='/' | ':'..='@' | '['..='`' | '{'..='~' }
-
 // Whether more keys may still join a word or a piece.
 pub type Stage = finished | unfinished
 

@@ -3,7 +3,7 @@
 import ./combining { compose_letters }
 import ./drafts
 import ./escaped_keys
-import ./escaping { EscapeKey }
+import ./escaping
 import ./harms { has_letters_of, has_tone_of }
 import ./key_rules { show_as, type_out }
 import ./normalizing { normalize_word }
@@ -14,12 +14,7 @@ import ./syllable { Convention, Syllable, has_at_most_one_mark, is_written }
 import ./tables { Tables }
 import ./words { replace_words }
 
-pub data Keyboard {
-  scheme: Scheme,
-  convention: Convention,
-  tables: Tables = standard_tables,
-  escape: EscapeKey? = none,
-}
+pub data Keyboard { scheme: Scheme, convention: Convention, tables: Tables = standard_tables }
 
 // A word that the keyboard would turn into another, as Telex turns "as" into "á", or a syllable
 // that no ASCII keys type.
@@ -32,8 +27,8 @@ Untypable is Shown {
 // Converts each word whose keys form a valid syllable. All else comes out exactly as it was typed,
 // unless it has an escape.
 pub fn Keyboard.compose(self, keys: Str) -> Text {
-  if @escape is some(escape) {
-    return escaping.compose(keys.char_list(), escape.key, self, :finished)
+  if @scheme.escape_key() is some(escape) {
+    return escaping.compose(keys.char_list(), escape, self, :finished)
   }
 
   replace_words(keys, word => Text.from_chars(@compose_word(word.char_list())))
@@ -43,9 +38,9 @@ pub fn Keyboard.compose(self, keys: Str) -> Text {
 // escape key, a word that isn't a valid syllable is its own keys, so it keeps any accents. With
 // one, this never fails.
 pub fn Keyboard.keystrokes(self, text: Str) -> Text fails Untypable {
-  claim @escape is none or succeeds
+  claim @scheme.escape_key() is none or succeeds
 
-  if @escape is some(escape) { return escaped_keys.keystrokes(text, escape.key, self) }
+  if @scheme.escape_key() is some(escape) { return escaped_keys.keystrokes(text, escape, self) }
   replace_words(compose_letters(text), word => {
     Text.from_chars(@keys_for(word.char_list()) else fail Untypable { word })
   })
@@ -53,7 +48,7 @@ pub fn Keyboard.keystrokes(self, text: Str) -> Text fails Untypable {
 
 // Like keystrokes, but leaves an untypable word as it is, though typing it gives something else.
 pub fn Keyboard.keystrokes_lossy(self, text: Str) -> Text {
-  if @escape is some(escape) { return escaped_keys.keystrokes(text, escape.key, self) }
+  if @scheme.escape_key() is some(escape) { return escaped_keys.keystrokes(text, escape, self) }
   replace_words(compose_letters(text), word => {
     keys = @keys_for(word.char_list()) else return word
     Text.from_chars(keys)

@@ -21,6 +21,15 @@ SchemeError is Shown {
   }
 }
 
+// A character that was refused as an escape key.
+pub data BadEscapeKey { key: Char }
+
+BadEscapeKey is Shown {
+  fn text(self) -> Text {
+    "the escape key '{@key}' has to be an ASCII character from ! to ~, and no letter or digit"
+  }
+}
+
 const shaped_letters = "ăâđêôơư"
 
 // Keys and letters are kept in lower case.
@@ -28,7 +37,10 @@ pub type Scheme {
   tones: List<(Char, Tone)>,
   shapes: List<(Char, Letter)>,
   shortcuts: List<(Char, Letter)>,
+  // This isn't a field of Keyboard, since a user's pattern may list all of those.
+  escape: Char? = none,
 }
+  claim if @escape is some(key) { can_be_escape(key) }
   claim every pair in @tones { is_key(pair.0) }
   claim every pair in @shapes { is_key(pair.0) and is_shaped(pair.1) }
   claim every pair in @shortcuts { is_key(pair.0) and is_shaped(pair.1) }
@@ -42,6 +54,8 @@ pub fn Scheme.new(
   shapes: [(Char, Char)],
   shortcuts: [(Char, Char)] = [],
 ) -> Scheme fails SchemeError {
+  claim if succeeds { result.escape is none }
+
   // A key means just what the user listed for it, in either case.
   claim if succeeds {
     every key: Char { has_listed_tone(result, key, tones) }
@@ -77,6 +91,18 @@ pub fn Scheme.new(
   scheme.check_is_complete()
   scheme
 }
+
+// Returns this scheme with an escape key, which keeps a word as it's typed, or cuts it into pieces
+// that are converted separately.
+pub fn Scheme.with_escape(self, key: Char) -> Scheme fails BadEscapeKey {
+  claim succeeds == can_be_escape(key)
+  claim if succeeds { identical(result, Scheme { ..self, escape: key }) }
+
+  if key is not '!'..='~' or key is 'a'..='z' | 'A'..='Z' | '0'..='9' { fail BadEscapeKey { key } }
+  Scheme { ..copy self, escape: key }
+}
+
+internal fn Scheme.escape_key(self) -> Char? { @escape }
 
 internal fn Scheme.tone_for(self, key: Char) -> Tone? { meaning(@tones, key) }
 
@@ -175,6 +201,8 @@ pub const vni: Scheme = Scheme.new(
 }
 
 spec fn is_key(c: Char) -> Bool { c is 'a'..='z' | '0'..='9' }
+
+spec fn can_be_escape(c: Char) -> Bool { c is '!'..='/' | ':'..='@' | '['..='`' | '{'..='~' }
 
 spec fn is_shaped(c: Char) -> Bool { c is 'ă' | 'â' | 'đ' | 'ê' | 'ô' | 'ơ' | 'ư' }
 

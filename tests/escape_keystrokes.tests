@@ -1,7 +1,7 @@
-import viettone { EscapeKey, Keyboard, Scheme, normalize, telex, vni }
+import viettone { Keyboard, Scheme, normalize, telex, vni }
 
 fn with_escape(scheme: Scheme = telex, key: Char = '\\') -> Keyboard {
-  Keyboard { scheme, convention: :traditional, escape: EscapeKey.new(key) }
+  Keyboard { scheme: scheme.with_escape(key), convention: :traditional }
 }
 
 fn check_keys(text: Str, keys: Str, keyboard: Keyboard = with_escape()) {

@@ -3,7 +3,7 @@
 
 import random
 import unicode
-import viettone { Composer, Convention, EscapeKey, Keyboard, Scheme, normalize, telex, vni }
+import viettone { Composer, Convention, Keyboard, Scheme, normalize, telex, vni }
 
 // Several of these keys are also Vietnamese letters, so that few pieces have their usual keys.
 const clashing: Scheme = Scheme.new(
@@ -28,7 +28,9 @@ fn model_of(keys: Keys, convention: Convention) -> Model {
   Model { plain: Keyboard { scheme, convention }, d_key }
 }
 
-fn Model.real(self) -> Keyboard { Keyboard { ..@plain, escape: EscapeKey.new('\\') } }
+fn Model.real(self) -> Keyboard {
+  Keyboard { ..@plain, scheme: @plain.scheme.with_escape('\\') }
+}
 
 // The model writes a single escape as this, and a pair as one backslash.
 const single = '|'
@@ -254,7 +256,7 @@ test "any text comes back, and types alike a key at a time" (
 ) {
   escape = `\#*~'`.char_list()[Int(pick) % 5]
   plain = model_of(keys, :modern).plain
-  keyboard = Keyboard { ..plain, escape: EscapeKey.new(escape) }
+  keyboard = Keyboard { ..plain, scheme: plain.scheme.with_escape(escape) }
   text = fragments
     .map(fragment => match fragment {
       :likely(at) => Text(odd_fragments[Int(at) % odd_fragments.size])

@@ -1,10 +1,10 @@
-import viettone { BadEscapeKey, Composer, Ending, EscapeKey, Keyboard, Onset, Tables, Untypable }
+import viettone { BadEscapeKey, Composer, Ending, Keyboard, Onset, Tables, Untypable }
 import viettone { Vowels, telex, vni }
 
 const plain = Keyboard { scheme: telex, convention: :traditional }
 
 fn with_escape(key: Char = '\\', keyboard: Keyboard = plain) -> Keyboard {
-  Keyboard { ..keyboard, escape: EscapeKey.new(key) }
+  Keyboard { ..keyboard, scheme: keyboard.scheme.with_escape(key) }
 }
 
 fn check_types(keys: Str, text: Str, keyboard: Keyboard = with_escape()) {
@@ -29,7 +29,7 @@ test "any ASCII punctuation may be the escape key" {
 
 test "any other character is refused, and named" {
   key = each('a', '7', ' ', '§', 'z', 'A', 'Z', '0', '9', '\u{7f}', '\t', 'đ', '\u{301}')
-  expect EscapeKey.new(key) fails BadEscapeKey { key }
+  expect telex.with_escape(key) fails BadEscapeKey { key }
   expect "{BadEscapeKey { key }}".contains("'{key}'")
 }
 
@@ -37,6 +37,11 @@ test "only the keyboard's own escape key escapes" {
   check_types(`~list C:\list a~~b`, `list C:\lít a~b`, with_escape('~'))
   check_types(`\list`, `\lít`, plain)
   expect plain.keystrokes("list") fails Untypable { word: "list" }
+}
+
+test "a keyboard still has just the three fields that a user's pattern may list" {
+  Keyboard { scheme, convention, tables } = with_escape()
+  check_types(`\list`, "list", Keyboard { scheme, convention, tables })
 }
 
 test "an escape before a word starts keeping, or stops it" {
