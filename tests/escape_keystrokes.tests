@@ -1,4 +1,4 @@
-import viettone { Keyboard, Scheme, normalize, telex, vni }
+import viettone { Ending, Keyboard, Onset, Scheme, Tables, Vowels, normalize, telex, vni }
 
 fn with_escape(scheme: Scheme = telex, key: Char = '\\') -> Keyboard {
   Keyboard { scheme: scheme.with_escape(key), convention: :traditional }
@@ -65,7 +65,11 @@ test "each piece's keys type just that piece" {
 
 test "a piece is shorter if that lets the rest be typed" {
   // A lone w would type ư.
-  check_keys("áiw", `as\iw`)
+  check_keys("áiw tuosiwé", `as\iw tuos\iw\es`)
+}
+
+test "a piece with keys for marks ends where they last typed no syllable" {
+  check_keys("awawtsé", `awawt\ses`)
 }
 
 test "a word that no pieces type is its own keys, or is kept" {
@@ -77,6 +81,17 @@ test "a word that no pieces type is its own keys, or is kept" {
 test "a lone đ isn't cut if an escape character follows it" {
   check_keys(`đ\a`, `đ\\a`)
   check_keys(`Đ \đ NĐ\ as/đ\ as/đ/as`, `DD\ \\dd\ N\DD\\ \as/đ\\ \as/\dd\/\as`)
+}
+
+test "pieces follow the keyboard's tables, which needn't have a đ or a vowel alone" {
+  tables = Tables.new(
+    [Onset { letters: "kr" }, Onset { letters: "w" }],
+    [Vowels { letters: "ô", endings: ["ng"] }, Vowels { letters: "ê", endings: [""] }],
+    [Ending { letters: "" }, Ending { letters: "ng" }],
+  )
+
+  own = Keyboard { ..with_escape(), tables }
+  check_keys("Krông 100đ ddđ listkrê listé", `Kroong 100\dd d\d\dd list\kree listé`, own)
 }
 
 test "a long word is cut in time" {
