@@ -207,6 +207,7 @@ test "the lookups agree with any rows" (seed: u64, is_capital: Bool) {
     cased = if is_capital { unicode.upper(word) } else { word }
     spelled = cased.char_list().map(c => Letter(c))
     expect tables.can_begin(spelled) == starts.has(word)
+    expect tables.allows_some_tone(spelled) == Tone.all.any(tone => valid.has((word, tone)))
     if not spelled.any(letter => is_vowel(letter)) { continue }
     for tone in Tone.all {
       expect tables.allows(Syllable { letters: spelled, tone }) == valid.has((word, tone))

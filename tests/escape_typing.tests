@@ -71,6 +71,9 @@ test "an escape after a keycap is inside no word" {
   check_types("{keycap}\\list", "{keycap}list")
   check_types("\\as{keycap}\\list", "as{keycap}lít")
   check_types("as{keycap}\\ as", "as{keycap}\\ á")
+
+  cut = keycap.replace("\u{20e3}", "\\\u{20e3}")
+  check_types("{cut}as", "{cut}á")
 }
 
 test "an escape in a word cuts it into pieces" {
