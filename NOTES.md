@@ -66,8 +66,6 @@
   kố, but is finished as typed.
 
 ### The escape key, here `\`
-- It may be any ASCII character from ! to ~ but a letter or digit. Any other is refused, and the error
-  names it. By default there's none. Normalizing and splitting ignore it.
 - Two escapes in a row, paired from the left, type one, as ordinary punctuation. The other rules are
   for a single escape.
 - An escape just before a word, and not inside one, is dropped. It starts keeping, or stops it. Any
@@ -78,9 +76,9 @@
   the last of its tone marks, where my convention puts it.
 - A cut word with a combining mark, even straight after an escape, comes out exactly as typed.
 - Any other escape types itself, as ordinary punctuation. That includes one inside a kept word.
-- A keycap ends its word, so an escape after it is inside no word, and `1️⃣\list` gives 1️⃣list.
-- Once I press an escape, its word and all that follows stay unfinished, until white space or
-  finishing. Backspace takes back any of these keys as if never pressed. Finishing stops keeping.
+- A keycap ends its word, so an escape after it is inside no word, and `1️⃣\list` gives 1️⃣list. A cut
+  word ends at a keycap's U+20E3 even if an escape comes just before that.
+- Backspace takes back an escape, or any key since, as if it was never pressed. Finishing stops keeping.
 - A preview follows the typing rules. But a word or piece at the cursor that isn't kept is shown as
   any unfinished word is, and such a piece of only đ as đ.
 - Keystrokes double each escape character in my text.
