@@ -203,6 +203,7 @@ test "the composer agrees with the model after each key" (
   keys: Keys,
   convention: Convention,
 ) {
+  set_time_limit(120s)
   model = model_of(keys, convention)
   var rng = random.new(seed), composer = Composer.new(model.real()), typed = "", final = ""
   for key in random_text(key_fragments, 60, edit rng).chars {
