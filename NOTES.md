@@ -1,10 +1,9 @@
 # Notes
 
 ## Open questions
-1. Does a piece such as `dd\` give đ if my tables have no syllable with đ? It does for now, since the
-   ticket doesn't make that depend on the tables, and 100đ is no syllable in any of them.
-2. Is the piece before a final escape still unfinished in a preview? For now it isn't, since no later
-   key can join it. So `vieet\` shows as vieet, as it would be finished, and not as viêt.
+1. Which keys should a syllable get when its usual ones are a listed word? The ticket doesn't say, but
+   rule 5 calls for some. For now they're the shortest others that type it, with or without an escape
+   key, and may look odd. With `tree` listed, Telex's keystrokes for trê are `treefz`.
 
 ## Rules that must always hold
 1. A syllable that the package writes never has more than one tone mark.
@@ -17,6 +16,8 @@
    escape key, every text has keystrokes.
 6. Typing a key at a time gives the same text as converting all the keys at once.
 7. Keys with no escape among them give just what they give on a keyboard with no escape key.
+8. A listed word, typed with no escape, comes out exactly as typed, all at once or a key at a time.
+9. The keys of any other word type just what they type with no list.
 
 ## Other rules
 - A word is a run of letters and digits in any script, with their combining marks. It's converted
@@ -71,7 +72,8 @@
 - An escape just before a word, and not inside one, is dropped. It starts keeping, or stops it. Any
   Unicode white space stops it too. Kept keys come out as typed, apart from this rule and the last.
 - When I'm not keeping, an escape inside a word or at its end cuts the word. The escapes are dropped,
-  and each piece is converted as a word by itself. A piece whose keys make only đ or Đ gives that.
+  and each piece is converted as a word by itself. A piece whose keys make only đ or Đ gives that,
+  with any tables.
 - If a cut word's letters then spell one syllable, which the tables allow with some tone, it has only
   the last of its tone marks, where my convention puts it.
 - A cut word with a combining mark, even straight after an escape, comes out exactly as typed.
@@ -80,7 +82,8 @@
   word ends at a keycap's U+20E3 even if an escape comes just before that.
 - Backspace takes back an escape, or any key since, as if it was never pressed. Finishing stops keeping.
 - A preview follows the typing rules. But a word or piece at the cursor that isn't kept is shown as
-  any unfinished word is, and such a piece of only đ as đ.
+  any unfinished word is, and such a piece of only đ as đ. The piece before a final escape is
+  finished, so `vieet\` shows as vieet.
 - Keystrokes double each escape character in my text.
 - They cut an accented word that's no syllable into pieces with ASCII keys, if that types it where it
   stands. Each piece's keys type just that piece, and a syllable has its usual keys. The first piece
@@ -89,3 +92,18 @@
 - Any other word has the keys that it has with no escape key, or if it has none is kept, as normalized.
 - Keystrokes start keeping only just before a word that needs it, and stop it only just before a word
   whose keys differ from the word.
+
+### The list of foreign words
+- An entry is one or more ASCII letters or digits. Any other is refused, and the error names the first.
+  Repeats are allowed, and so are words that would stay as typed anyway.
+- A scheme has one list, so giving it another replaces the first.
+- A word matches only as a whole, and whatever the case of its keys or of the entry.
+- While an unfinished word's keys are a listed word, the preview shows them as typed. After another key
+  or a backspace, the word is judged afresh from all of its keys.
+- Neither a cut word nor its pieces are looked up, in typing, previews or keystrokes. So with `tree`
+  listed, the keys of trêé are still `tree\es`. Two escapes cut nothing, so `tree\\` gives `tree\`.
+- A listed word is its own keystrokes, strict or lossy, even if it's a syllable such as "xoong". It
+  needs no escape, and neither starts keeping nor stops it.
+- A syllable whose usual keys are listed gets other ASCII keys that aren't. If all of its keys are
+  listed, it's untypable, or with an escape key is kept.
+- Normalizing and splitting ignore the list.
