@@ -3,6 +3,7 @@
 pub module
 
 import ./src/composer
+import ./src/foreign_words
 import ./src/keyboard
 import ./src/letters
 import ./src/normalizing
@@ -27,6 +28,7 @@ pub type Composer = composer.Composer
 pub type Scheme = scheme.Scheme
 pub type SchemeError = scheme.SchemeError
 pub type BadEscapeKey = scheme.BadEscapeKey
+pub type BadForeignWord = foreign_words.BadForeignWord
 
 // The two common key schemes. For "Việt", Telex types "Vieetj" and VNI types "Vie6t5".
 pub const telex: Scheme = scheme.telex

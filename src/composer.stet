@@ -69,7 +69,8 @@ pub fn Composer.press(edit self, key: Char) -> Text {
 
 // Returns the unfinished word, to show at the cursor. It has its accents for as long as more
 // letters and marks could make it valid, so "vieet" shows as viêt, though it would be finished as
-// vieet. After an escape, it's the escape's word and all that follows.
+// vieet. A listed word shows as typed. After an escape, it's the escape's word and all that
+// follows.
 pub fn Composer.preview(self) -> Text {
   spec word = result.char_list()
   spec scheme = @keyboard.scheme

@@ -24,8 +24,8 @@ Untypable is Shown {
   fn text(self) -> Text { "\"{@word}\" can't be typed with this key scheme" }
 }
 
-// Converts each word whose keys form a valid syllable. All else comes out exactly as it was typed,
-// unless it has an escape.
+// Converts each word whose keys form a valid syllable, and aren't a listed word. All else comes out
+// exactly as it was typed, unless it has an escape.
 pub fn Keyboard.compose(self, keys: Str) -> Text {
   if @scheme.escape_key() is some(escape) {
     return escaping.compose(keys.char_list(), escape, self, :finished)
@@ -77,6 +77,11 @@ internal fn Keyboard.keys_for(self, word: [Char]) -> List<Char>? {
 }
 
 internal fn Keyboard.compose_word(self, keys: [Char]) -> List<Char> {
+  if @scheme.foreign_words().has(keys) { keys } else { @compose_keys(keys) }
+}
+
+// Converts keys without looking them up in the list.
+internal fn Keyboard.compose_keys(self, keys: [Char]) -> List<Char> {
   // Keys are only ever changed into a syllable that the tables allow, with at most one mark.
   claim result == keys or has_at_most_one_mark(result)
   claim result == keys or @tables.recognize(result) is not none
@@ -106,6 +111,11 @@ internal fn Keyboard.syllable_for(self, keys: [Char]) -> Syllable? {
 
 // Shows the keys of a word that isn't finished.
 internal fn Keyboard.preview_word(self, keys: [Char]) -> List<Char> {
+  if @scheme.foreign_words().has(keys) { keys } else { @preview_keys(keys) }
+}
+
+// Shows unfinished keys without looking them up in the list.
+internal fn Keyboard.preview_keys(self, keys: [Char]) -> List<Char> {
   found = @syllable_to_show(keys) else return keys
   found.write(@convention)
 }

@@ -44,7 +44,7 @@ fn compose_piece(keys: [Char], keyboard: Keyboard, stage: Stage) -> List<Char> {
   if lone_d(keys, keyboard.scheme) is some(letter) { return [Char(letter)] }
   match stage {
     :finished => keys
-    :unfinished => keyboard.preview_word(keys)
+    :unfinished => keyboard.preview_keys(keys)
   }
 }
 

@@ -1,5 +1,6 @@
 // The user's key scheme, which says what each extra letter or digit stands for.
 
+import ./foreign_words { BadForeignWord, ForeignWords, no_words }
 import ./letters { Letter, Tone, has_shape, lower, without_shape }
 
 pub type SchemeError =
@@ -37,8 +38,9 @@ pub type Scheme {
   tones: List<(Char, Tone)>,
   shapes: List<(Char, Letter)>,
   shortcuts: List<(Char, Letter)>,
-  // This isn't a field of Keyboard, since a user's pattern may list all of those.
+  // These two aren't fields of Keyboard, since a user's pattern may list all of those.
   escape: Char? = none,
+  foreign: ForeignWords = no_words,
 }
   claim if @escape is some(key) { can_be_escape(key) }
   claim every pair in @tones { is_key(pair.0) }
@@ -102,7 +104,15 @@ pub fn Scheme.with_escape(self, key: Char) -> Scheme fails BadEscapeKey {
   Scheme { ..copy self, escape: key }
 }
 
+// Returns this scheme with a list of words that stay as they're typed, in place of any that it had.
+// Each is one or more ASCII letters or digits, in either case.
+pub fn Scheme.with_foreign_words(self, words: [Str]) -> Scheme fails BadForeignWord {
+  Scheme { ..copy self, foreign: ForeignWords.new(words) }
+}
+
 internal fn Scheme.escape_key(self) -> Char? { @escape }
+
+internal fn Scheme.foreign_words(self) -> read ForeignWords { @foreign }
 
 internal fn Scheme.tone_for(self, key: Char) -> Tone? { meaning(@tones, key) }
 
