@@ -4,6 +4,7 @@ import ./combining { compose_letters }
 import ./drafts
 import ./escaped_keys
 import ./escaping
+import ./foreign_words { ForeignWords }
 import ./harms { has_letters_of, has_tone_of }
 import ./key_rules { show_as, type_out }
 import ./normalizing { normalize_word }
@@ -36,7 +37,7 @@ pub fn Keyboard.compose(self, keys: Str) -> Text {
 
 // Returns keys that compose to this text, as normalized for the keyboard's convention. With no
 // escape key, a word that isn't a valid syllable is its own keys, so it keeps any accents. With
-// one, this never fails.
+// one, this never fails. A listed word is always its own keys.
 pub fn Keyboard.keystrokes(self, text: Str) -> Text fails Untypable {
   claim @scheme.escape_key() is none or succeeds
 
@@ -55,7 +56,6 @@ pub fn Keyboard.keystrokes_lossy(self, text: Str) -> Text {
   })
 }
 
-// A user's scheme and tables can clash in many ways, so the keys are tried before they're returned.
 internal fn Keyboard.keys_for(self, word: [Char]) -> List<Char>? {
   claim if result is some(keys) {
     @compose_word(keys) == normalize_word(word, @convention, @tables)
@@ -66,14 +66,21 @@ internal fn Keyboard.keys_for(self, word: [Char]) -> List<Char>? {
     if @compose_word(word) == word { result is some(keys) and keys == word } else { result is none }
   }
 
+  listed = @scheme.foreign_words()
+  if listed.has(word) { copy word } else { @keys_avoiding(listed, word) }
+}
+
+// A user's scheme and tables can clash in many ways, so the keys are tried before they're returned.
+internal fn Keyboard.keys_avoiding(self, listed: ForeignWords, word: [Char]) -> List<Char>? {
   goal = normalize_word(word, @convention, @tables)
   found = @tables.recognize(word) else {
-    return if @compose_word(word) == word { copy word } else { none }
+    return if @compose_keys(word) == word { copy word } else { none }
   }
 
   usual = spelling.usual_keys(found, @scheme, @tables)
-  if @compose_word(usual) == goal { return usual }
-  spelling.other_keys(found, @scheme, @tables).first_where(keys => @compose_word(keys) == goal)
+  if not listed.has(usual) and @compose_keys(usual) == goal { return usual }
+  spelling.other_keys(found, @scheme, @tables)
+    .first_where(keys => not listed.has(keys) and @compose_keys(keys) == goal)
 }
 
 internal fn Keyboard.compose_word(self, keys: [Char]) -> List<Char> {

@@ -3,6 +3,7 @@
 import ./combining { is_combining_mark }
 import ./drafts
 import ./escaping { Stage }
+import ./foreign_words { no_words }
 import ./keyboard { Keyboard }
 import ./letters { Letter, Tone, tone_of, without_tone }
 import ./scheme { Scheme }
@@ -48,10 +49,11 @@ fn compose_piece(keys: [Char], keyboard: Keyboard, stage: Stage) -> List<Char> {
   }
 }
 
-// Returns ASCII keys that type just this piece.
+// Returns ASCII keys that type just this piece. They may be a listed word, since no piece is looked
+// up.
 pub fn keys_for_piece(piece: [Char], keyboard: Keyboard) -> List<Char>? {
   if piece is ['đ' | 'Đ'] { return keys_for_d(Letter(piece[0]), keyboard) }
-  keys = try keyboard.keys_for(piece)
+  keys = try keyboard.keys_avoiding(no_words, piece)
   if are_ascii(keys) and compose_piece(keys, keyboard, :finished) == piece { keys } else { none }
 }
 
