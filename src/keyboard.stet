@@ -79,7 +79,7 @@ internal fn Keyboard.keys_avoiding(self, listed: ForeignWords, word: [Char]) -> 
 
   usual = spelling.usual_keys(found, @scheme, @tables)
   if not listed.has(usual) and @compose_keys(usual) == goal { return usual }
-  spelling.other_keys(found, @scheme, @tables)
+  spelling.other_keys(found, @scheme, @tables, listed)
     .first_where(keys => not listed.has(keys) and @compose_keys(keys) == goal)
 }
 

@@ -63,7 +63,7 @@ fn keys_for_d(letter: Letter, keyboard: Keyboard) -> List<Char>? {
   goal = Syllable { letters: [letter], tone: :level }
   usual = spelling.usual_keys(goal, keyboard.scheme, d_tables)
   if compose_piece(usual, keyboard, :finished) == [Char(letter)] { return usual }
-  spelling.other_keys(goal, keyboard.scheme, d_tables)
+  spelling.other_keys(goal, keyboard.scheme, d_tables, no_words)
     .first_where(keys => compose_piece(keys, keyboard, :finished) == [Char(letter)])
 }
 

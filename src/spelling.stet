@@ -1,6 +1,7 @@
 // Proposes the keys for a syllable.
 
 import ./drafts
+import ./foreign_words { ForeignWords }
 import ./letters { Letter, has_shape, is_upper, unshaped, without_shape }
 import ./scheme { Scheme }
 import ./syllable { Syllable }
@@ -40,13 +41,20 @@ fn cased(key: Char, is_capital: Bool) -> Char {
 
 const plain_keys = "abcdefghijklmnopqrstuvwxyz0123456789ABCDEFGHIJKLMNOPQRSTUVWXYZ"
 
-// Lists other keys to try, for when the usual ones clash. If any plain keys type the syllable, then
-// one of these does. They're its bare letters, which may come out as typed, and the shortest keys
-// for each draft that has those letters, with any shapes and tone.
-pub fn other_keys(goal: Syllable, scheme: Scheme, tables: Tables) -> List<List<Char>> {
+// Lists other keys to try, for when the usual ones clash or are listed. If any plain keys that
+// aren't listed type the syllable, then one of these does. They're its bare letters, which may come
+// out as typed, and the shortest keys for each draft that has those letters, with any shapes and
+// tone. Where those keys are listed, longer ones follow.
+pub fn other_keys(
+  goal: Syllable,
+  scheme: Scheme,
+  tables: Tables,
+  listed: ForeignWords,
+) -> List<List<Char>> {
   bare = unshaped(goal.letters)
   var found: List<List<Char>> = [bare.map(letter => Char(letter))]
   var seen = Set<Syllable>(), waiting = Deque<(Syllable, List<Char>)>()
+  var near_listed = Set<(Syllable, List<Char>)>()
   waiting.push_back((Syllable { letters: [], tone: :level }, []))
   while waiting.pop_front() is some((draft, keys)) {
     if draft.letters.size == bare.size { found.push(keys) }
@@ -56,8 +64,17 @@ pub fn other_keys(goal: Syllable, scheme: Scheme, tables: Tables) -> List<List<C
       // No later key can remove a letter, or change more than its shape.
       is_on_course = unshaped(next.letters) == bare.first_items(next.letters.size)
       if not is_on_course or seen.has(next) { continue }
-      seen.add(next)
-      waiting.push_back((next, copy keys + [key]))
+
+      // Keys that may end up as a listed word can't stand in for the draft's other keys, but only
+      // for themselves in another case.
+      longer = copy keys + [key]
+      is_new = if listed.can_begin(longer) {
+        near_listed.add((copy next, longer.map(c => c.lower_ascii())))
+      } else {
+        seen.add(next)
+      }
+
+      if is_new { waiting.push_back((next, longer)) }
     }
   }
 

@@ -39,3 +39,50 @@ test "a cut word has the keys that it has with no list" {
   keyboard = with_escape(listing(["tree", "xoong", "list", "es", "dd"]))
   check_keys("trêé xoongé listé đ 100đ", `tree\es xooong\es li\st\es dd\ 100\dd`, keyboard)
 }
+
+test "a syllable whose usual keys are listed gets others" {
+  check_keys(
+    "trê Trê TRÊ trên lít",
+    "treefz Treefz TREefz treen lits",
+    each(listing(), with_escape()),
+  )
+  check_keys("xông xoong", "xongo xoong", listing(["xoong"]))
+  check_keys("giấy Ã", "gia6y1 A14", listing(["a4"], vni))
+}
+
+test "a syllable's other keys avoid the list too" {
+  check_keys("trê", "treerz", listing(["tree", "treefz", "TREEJZ"]))
+
+  // The usual keys only begin this word.
+  check_keys("trê", "tree", listing(["trees"]))
+}
+
+test "a syllable's keys may begin with a listed word" {
+  check_keys("lít", "lifst", listing(["lits", "list", "lif", "lifs"]))
+}
+
+// No key takes a mark off, so ê has just one way to be typed.
+fn shortcut_scheme() -> Scheme {
+  Scheme.new(
+    tones: [('1', :acute), ('2', :grave), ('3', :hook), ('4', :tilde), ('5', :dot)],
+    shapes: [('6', 'â'), ('6', 'ô'), ('7', 'ơ'), ('7', 'ư'), ('8', 'ă'), ('9', 'đ')],
+    shortcuts: [('f', 'ê')],
+  )
+}
+
+test "a syllable whose only keys are listed is untypable, or is kept" {
+  keyboard = listing(["mf"], shortcut_scheme())
+  expect keyboard.keystrokes("mê") fails Untypable { word: "mê" }
+  expect keyboard.keystrokes_lossy("mê mế") == "mê mf1"
+  check_keys("mê mế", `\mê mf1`, with_escape(keyboard))
+}
+
+test "keys are found past thousands of listed words that would type the syllable" {
+  var words: List<Text> = ["a"], longest: List<Text> = ["a"]
+  for _ in 0..5 {
+    longest = longest.flat_map(word => "012345".char_list().map(key => "{word}{key}"))
+    words.extend(longest)
+  }
+
+  check_keys("á", "a101021", listing(words, vni))
+}
