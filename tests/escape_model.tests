@@ -1,5 +1,5 @@
-// Checks the escape key against a plain model of its rules. The model only uses a keyboard with no
-// escape key, and finds the pieces of a word by trying them all.
+// Checks the escape key and the list of foreign words against a plain model of their rules. The
+// model types on a keyboard that has neither, and finds the pieces of a word by trying them all.
 
 import random
 import unicode
@@ -16,7 +16,7 @@ const clashing: Scheme = Scheme.new(
 
 type Keys = telex | vni | clashing
 
-data Model { plain: Keyboard, d_key: Char }
+data Model { plain: Keyboard, d_key: Char, listed: List<Text> = [] }
 
 fn model_of(keys: Keys, convention: Convention) -> Model {
   (scheme, d_key) = match keys {
@@ -29,7 +29,15 @@ fn model_of(keys: Keys, convention: Convention) -> Model {
 }
 
 fn Model.real(self) -> Keyboard {
-  Keyboard { ..@plain, scheme: @plain.scheme.with_escape('\\') }
+  Keyboard { ..@plain, scheme: @with_list().scheme.with_escape('\\') }
+}
+
+fn Model.with_list(self) -> Keyboard {
+  Keyboard { ..@plain, scheme: @plain.scheme.with_foreign_words(@listed) }
+}
+
+fn Model.is_listed(self, word: Str) -> Bool {
+  @listed.any(entry => entry.equals_no_case_ascii(word))
 }
 
 // The model writes a single escape as this, and a pair as one backslash.
@@ -74,6 +82,7 @@ fn Model.types(self, keys: Str, is_preview: Bool = false) -> Text {
 fn Model.word(self, keys: Str, is_unfinished: Bool) -> Text {
   pieces = keys.split_text("{single}")
   if pieces.size == 1 {
+    if @is_listed(keys) { return keys }
     return if is_unfinished { @shown(keys) } else { @plain.compose(keys) }
   }
 
@@ -129,7 +138,7 @@ fn Model.keystrokes(self, text: Str) -> Text {
 
     (word, after) = unicode.split_prefix_where(rest, each => is_alphanumeric(each) or each == mark)
     rest = after
-    if (@cut(word, after.starts_with(`\`)) else @usual_keys(word)) is some(found) {
+    if (@cut(word, after.starts_with(`\`)) else @whole_keys(word)) is some(found) {
       if is_keeping and found != word {
         keys.add(`\`)
         is_keeping = false
@@ -143,6 +152,17 @@ fn Model.keystrokes(self, text: Str) -> Text {
   }
 
   keys
+}
+
+fn Model.whole_keys(self, word: Str) -> Text? {
+  if @is_listed(word) { return word }
+  usual = try @usual_keys(word)
+  if not @is_listed(usual) { return usual }
+
+  // Any other keys will do. keystrokes.tests checks that they're found if there are some.
+  other = @with_list().keystrokes(word) catch _ { return none }
+  expect other.is_ascii() and not @is_listed(other) and @plain.compose(other) == word
+  other
 }
 
 fn Model.usual_keys(self, word: Str) -> Text? {
@@ -204,9 +224,14 @@ test "the composer agrees with the model after each key" (
   convention: Convention,
 ) {
   set_time_limit(120s)
-  model = model_of(keys, convention)
-  var rng = random.new(seed), composer = Composer.new(model.real()), typed = "", final = ""
-  for key in random_text(key_fragments, 60, edit rng).chars {
+  var rng = random.new(seed)
+  check_composer(model_of(keys, convention), random_text(key_fragments, 60, edit rng), edit rng)
+}
+
+// Presses these keys, with backspaces at random.
+fn check_composer(model: Model, keys: Str, edit rng: random.Rng) {
+  var composer = Composer.new(model.real()), typed = "", final = ""
+  for key in keys.chars {
     typed.push_char(key)
     final.add(composer.press(key))
     while rng.below(6) == 0 and composer.backspace() { _ = typed.pop() }
@@ -231,6 +256,41 @@ test "keystrokes agree with the model" (seed: u64, keys: Keys, convention: Conve
     expect found == model.keystrokes(text) and keyboard.keystrokes_lossy(text) == found
     expect keyboard.compose(found) == normalize(text, convention, keyboard.tables)
   }
+}
+
+// Many of these are a listed word, the start or end of one, or a syllable that one would type.
+const foreign_fragments =
+  `as|AS|a|s|t|af|a1|A|1|dd|d9|oo|xoong|ee|á|Á|à|ô|xông|ê|đ|é|\|\|\|/|/|,| | | |` + "{mark}"
+
+fn model_with_list(keys: Keys, edit rng: random.Rng) -> Model {
+  words = "a as AS ast Af a1 dd D9 oo xoong ee es s".split_text(" ")
+  listed = words.filter(_ => rng.below(2) == 0).map(word => Text(word))
+  Model { ..model_of(keys, :traditional), listed }
+}
+
+test "with a list, typing and keystrokes agree with the model" (seed: u64, keys: Keys) {
+  var rng = random.new(seed)
+  model = model_with_list(keys, edit rng)
+  keyboard = model.real()
+  unescaping = model.with_list()
+  for _ in 0..5 {
+    text = random_text(foreign_fragments, 10, edit rng)
+    expect keyboard.compose(text) == model.types(text)
+
+    unescaped = text.replace(`\`, "")
+    expect unescaping.compose(unescaped) == model.types(unescaped)
+
+    found = keyboard.keystrokes(text)
+    expect found == model.keystrokes(text) and keyboard.keystrokes_lossy(text) == found
+    expect keyboard.compose(found) == normalize(text, :traditional, keyboard.tables)
+  }
+}
+
+test "with a list, the composer agrees with the model after each key" (seed: u64, keys: Keys) {
+  set_time_limit(120s)
+  var rng = random.new(seed)
+  model = model_with_list(keys, edit rng)
+  check_composer(model, random_text(foreign_fragments, 30, edit rng), edit rng)
 }
 
 // Long runs of mark keys are where the search takes its shortcuts.

@@ -198,3 +198,32 @@ test "keystrokes finds keys for any syllable that some keys type" (seed: u64) {
     if keyboard.tables.split(word) is not none { check_is_typable(word, keyboard) }
   }
 }
+
+test "keystrokes finds the shortest keys that aren't listed" (seed: u64, is_telex: Bool) {
+  set_time_limit(120s)
+  scheme = if is_telex { telex } else { clashing_scheme("aoudn7", seed) }
+  plain = Keyboard { scheme, convention: :modern }
+  choices = if is_telex { "aonswz" } else { "aon127" }
+  var rng = random.new(seed), inputs: List<Text> = [""], listed = List<Text>()
+  var shortest = Map<Text, Text>()
+  for _ in 0..4 {
+    inputs = inputs.flat_map(keys => choices.char_list().map(key => "{keys}{key}"))
+    for keys in inputs {
+      if rng.below(3) > 0 {
+        listed.push(keys.upper_ascii())
+      } else {
+        _ = shortest.get_or_insert(plain.compose(keys), keys)
+      }
+    }
+  }
+
+  keyboard = Keyboard { ..plain, scheme: scheme.with_foreign_words(listed) }
+  for word, known in shortest {
+    if keyboard.tables.split(word) is none or listed.has(word.upper_ascii()) { continue }
+    check_is_typable(word, keyboard)
+
+    keys = keyboard.keystrokes(word)
+    before = plain.keystrokes(word)
+    expect if listed.has(before.upper_ascii()) { keys.size <= known.size } else { keys == before }
+  }
+}
