@@ -76,12 +76,15 @@ pub fn Composer.preview(self) -> Text {
   spec scheme = @keyboard.scheme
   spec tables = @keyboard.tables
   spec is_one_word = @held.is_empty()
+  spec is_listed = scheme.foreign_words().has(@keys)
   claim is_one_word or result == @with_escapes(:unfinished)
   claim if is_one_word { word == @keys or has_at_most_one_mark(word) }
 
-  // Keys that begin a syllable show it, with its mark in place. Any others are shown as typed.
+  // Keys that begin a syllable show it, with its mark in place, unless they're a listed word. Any
+  // others are shown as typed.
+  claim if is_one_word and is_listed { word == @keys }
   claim every shown: Syllable {
-    if is_one_word and show_as(@keys, shown, scheme, tables) {
+    if is_one_word and not is_listed and show_as(@keys, shown, scheme, tables) {
       is_written(word, shown, @keyboard.convention)
     }
   }

@@ -66,6 +66,8 @@ internal fn Keyboard.keys_for(self, word: [Char]) -> List<Char>? {
     if @compose_word(word) == word { result is some(keys) and keys == word } else { result is none }
   }
 
+  claim if @scheme.foreign_words().has(word) { result is some(keys) and keys == word }
+
   listed = @scheme.foreign_words()
   if listed.has(word) { copy word } else { @keys_avoiding(listed, word) }
 }
@@ -84,6 +86,13 @@ internal fn Keyboard.keys_avoiding(self, listed: ForeignWords, word: [Char]) -> 
 }
 
 internal fn Keyboard.compose_word(self, keys: [Char]) -> List<Char> {
+  claim result == if @scheme.foreign_words().has(keys) { keys } else { @compose_keys(keys) }
+
+  // Whatever is listed, no word gets a second mark, and nothing is lost or made up.
+  claim result == keys or has_at_most_one_mark(result)
+  claim has_letters_of(result, keys, @scheme) and has_tone_of(result, keys, @scheme)
+
+  proof harms.keys_are_their_own_letters(keys, @scheme)
   if @scheme.foreign_words().has(keys) { keys } else { @compose_keys(keys) }
 }
 

@@ -1,6 +1,6 @@
 // The user's key scheme, which says what each extra letter or digit stands for.
 
-import ./foreign_words { BadForeignWord, ForeignWords, no_words }
+import ./foreign_words { BadForeignWord, ForeignWords, can_be_listed, is_same_word, no_words }
 import ./letters { Letter, Tone, has_shape, lower, without_shape }
 
 pub type SchemeError =
@@ -57,6 +57,9 @@ pub fn Scheme.new(
   shortcuts: [(Char, Char)] = [],
 ) -> Scheme fails SchemeError {
   claim if succeeds { result.escape is none }
+  claim if succeeds {
+    every keys: List<Char> { not result.foreign_words().has(keys) }
+  }
 
   // A key means just what the user listed for it, in either case.
   claim if succeeds {
@@ -107,6 +110,17 @@ pub fn Scheme.with_escape(self, key: Char) -> Scheme fails BadEscapeKey {
 // Returns this scheme with a list of words that stay as they're typed, in place of any that it had.
 // Each is one or more ASCII letters or digits, in either case.
 pub fn Scheme.with_foreign_words(self, words: [Str]) -> Scheme fails BadForeignWord {
+  claim succeeds == every word in words { can_be_listed(word.char_list()) }
+  claim if succeeds {
+    identical(result, Scheme { ..self, foreign: result.foreign })
+  }
+
+  claim if succeeds {
+    every keys: List<Char> {
+      result.foreign_words().has(keys) == any word in words { is_same_word(word.char_list(), keys) }
+    }
+  }
+
   Scheme { ..copy self, foreign: ForeignWords.new(words) }
 }
 

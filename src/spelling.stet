@@ -1,7 +1,7 @@
 // Proposes the keys for a syllable.
 
 import ./drafts
-import ./foreign_words { ForeignWords }
+import ./foreign_words { ForeignWords, lowered }
 import ./letters { Letter, has_shape, is_upper, unshaped, without_shape }
 import ./scheme { Scheme }
 import ./syllable { Syllable }
@@ -69,7 +69,7 @@ pub fn other_keys(
       // for themselves in another case.
       longer = copy keys + [key]
       is_new = if listed.can_begin(longer) {
-        near_listed.add((copy next, longer.map(c => c.lower_ascii())))
+        near_listed.add((copy next, lowered(longer)))
       } else {
         seen.add(next)
       }
