@@ -46,8 +46,8 @@
   The first that can still lead to a valid spelling wins. So "xoong" is xông and "xooong" is xoong.
   A shape is tried on the last letter first, so "hoawc" is hoặc and "muaw" is mưa.
 - A doubled key doesn't escape, so "ass" and "boss" stay as typed. So without an escape, Telex can't
-  type the word "as", nor accent a syllable such as "wê" even if the tables allow it, and "dd" alone
-  stays "dd".
+  type "as" unless it's listed, nor accent a syllable such as "wê" even if the tables allow it, and
+  "dd" alone stays "dd".
 - One horn does for both letters of ươ when more letters follow: "thuowng" is thương, and "thuowr"
   is thuở. The horn isn't shared if the tables then refuse the word. In Telex, a w with nothing to
   change types ư.
