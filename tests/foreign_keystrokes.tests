@@ -86,3 +86,8 @@ test "keys are found past thousands of listed words that would type the syllable
 
   check_keys("á", "a101021", listing(words, vni))
 }
+
+test "a very long entry is its own keys, and doesn't hold up the search for others" {
+  long = "a" + "sf".repeat(50_000) + "s"
+  check_keys("á {long}", "afs {long}", listing(["as", long]))
+}
