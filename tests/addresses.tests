@@ -1,3 +1,4 @@
+import random
 import viettone { Convention, Keyboard, Untypable, normalize, standard_tables, telex }
 
 const plain = Keyboard { scheme: telex, convention: :traditional }
@@ -48,4 +49,94 @@ test "a word of an address that typing would respell is untypable, or is kept" {
 
 test "typing takes no notice of addresses" {
   expect each(plain, with_escape()).compose("https://x.vn/Hoaf") == "https://x.vn/Hòa"
+}
+
+// The rest of these tests build their texts from parts, so they know where each address is.
+table Word   | given: Str           | traditional: Str | modern: Str {
+  nothing    | ""                   | ""               | ""
+  early      | "Hòa"                | "Hòa"            | "Hoà"
+  late       | "thuý"               | "thúy"           | "thuý"
+  misplaced  | "qúa"                | "quá"            | "quá"
+  decomposed | "Vie\u{323}\u{302}t" | "Việt"           | "Việt"
+  cut        | "Kro\u{302}ng"       | "Krông"          | "Krông"
+  lone_d     | "đ"                  | "đ"              | "đ"
+  keycap     | "1\u{20e3}"          | "1\u{20e3}"      | "1\u{20e3}"
+  foreign    | "list"               | "list"           | "list"
+}
+
+// None of these begins an address or ends one, even beside another.
+const gaps = "/|.|_|.//|:.|:/.|'|)|\\|\u{200b}|-\u{301}".split_text("|")
+const ends = " \t\n\u{a0}\u{3000}\"<>".char_list()
+
+data Sample { given: Text = "", normal: Text = "" }
+
+fn Sample.add(edit self, given: Str, normal: Str) {
+  @given.add(given)
+  @normal.add(normal)
+}
+
+fn Sample.add_words(edit self, convention: Convention?, edit rng: random.Rng) {
+  for at in 0..rng.below(4) {
+    gap = if at > 0 { gaps[rng.below(gaps.size)] } else { "" }
+    word = Word.all[rng.below(Word.all.size)]
+    normal = match convention {
+      none => word.given
+      some(:traditional) => word.traditional
+      some(:modern) => word.modern
+    }
+
+    @add(gap + word.given, gap + normal)
+  }
+}
+
+fn random_sample(convention: Convention, seed: u64) -> Sample {
+  var rng = random.new(seed), text = Sample {}
+  loop {
+    text.add_words(convention, edit rng)
+    for _ in 0..rng.below(3) {
+      text.add("://", "://")
+      text.add_words(none, edit rng)
+    }
+
+    if rng.below(4) == 0 { return text }
+    end = "{ends[rng.below(ends.size)]}"
+    text.add(end, end)
+  }
+}
+
+test "normalizing keeps each address, and still mends the words around it" (
+  seed: u64,
+  to: Convention,
+) {
+  text = random_sample(to, seed)
+  expect normalized(text.given, to) == text.normal
+}
+
+test "keystrokes bring back each address, or name a word" (seed: u64, convention: Convention) {
+  keyboard = Keyboard { ..plain, convention }
+  text = random_sample(convention, seed)
+  keys = keyboard.keystrokes(text.given) catch e {
+    expect text.normal.contains(e.word) and keyboard.compose(e.word) != e.word
+    expect keyboard.keystrokes_lossy(text.given).contains(e.word)
+    return
+  }
+
+  expect keyboard.compose(keys) == text.normal and keyboard.keystrokes_lossy(text.given) == keys
+}
+
+test "keystrokes bring back each address, whatever the escape key" (seed: u64, to: Convention) {
+  text = random_sample(to, seed)
+  for key in `\:/"<>.`.chars {
+    keyboard = with_escape(Keyboard { ..plain, convention: to }, key)
+    expect keyboard.compose(keyboard.keystrokes(text.given)) == text.normal
+  }
+}
+
+test "no other character ends an address" {
+  spaces = "\t\n\u{b}\u{c}\r \u{85}\u{a0}\u{1680}\u{2028}\u{2029}\u{202f}\u{205f}\u{3000}"
+  for code in 0..=0xffff {
+    c = Char.of(u32(code)) else continue
+    is_end = spaces.contains("{c}") or c is '\u{2000}'..='\u{200a}' | '"' | '<' | '>'
+    expect normalized("://{c}/qúa") == if is_end { "://{c}/quá" } else { "://{c}/qúa" }
+  }
 }

@@ -137,8 +137,9 @@ fn Model.keystrokes(self, text: Str) -> Text {
     }
 
     (word, after) = unicode.split_prefix_where(rest, each => is_alphanumeric(each) or each == mark)
+    is_in_address = ends_in_address(normal[..normal.size - rest.size])
     rest = after
-    if (@cut(word, after.starts_with(`\`)) else @whole_keys(word)) is some(found) {
+    if @word_keys(word, after.starts_with(`\`), is_in_address) is some(found) {
       if is_keeping and found != word {
         keys.add(`\`)
         is_keeping = false
@@ -152,6 +153,18 @@ fn Model.keystrokes(self, text: Str) -> Text {
   }
 
   keys
+}
+
+fn ends_in_address(text: Str) -> Bool {
+  (_, tail) = text.cut_last_text("://")
+  tail is some(address) and not address.chars.any(c => c.is_space() or `"<>`.contains("{c}"))
+}
+
+fn Model.word_keys(self, word: Str, is_before_escape: Bool, is_in_address: Bool) -> Text? {
+  normal = normalize(word, @plain.convention, @plain.tables)
+  keys = @cut(normal, is_before_escape) else @whole_keys(normal)
+  if not is_in_address or (keys is some(found) and @types(found) == word) { return keys }
+  if @types(word) == word { word } else { none }
 }
 
 fn Model.whole_keys(self, word: Str) -> Text? {
@@ -291,6 +304,20 @@ test "with a list, the composer agrees with the model after each key" (seed: u64
   var rng = random.new(seed)
   model = model_with_list(keys, edit rng)
   check_composer(model, random_text(foreign_fragments, 30, edit rng), edit rng)
+}
+
+const address_fragments =
+  `://|://|://|:|/|/|/|/|"|<|>| |\|as|a|á|hòa|hoà|qúa|xóong|Ă|đ|Krô|xoong|ê|` + "{mark}"
+
+test "keystrokes of addresses agree with the model" (seed: u64, keys: Keys) {
+  var rng = random.new(seed)
+  model = model_with_list(keys, edit rng)
+  keyboard = model.real()
+  for _ in 0..5 {
+    text = random_text(address_fragments, 12, edit rng)
+    found = keyboard.keystrokes(text)
+    expect found == model.keystrokes(text) and keyboard.keystrokes_lossy(text) == found
+  }
 }
 
 // Long runs of mark keys are where the search takes its shortcuts.
