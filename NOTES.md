@@ -4,6 +4,10 @@
 1. Which keys should a syllable get when its usual ones are a listed word? The ticket doesn't say, but
    rule 5 calls for some. For now they're the shortest others that type it, with or without an escape
    key, and may look odd. With `tree` listed, Telex's keystrokes for trê are `treefz`.
+2. With an escape key, which keys does a syllable in an address get if no ASCII keys type it, but
+   typing leaves it unchanged? Elsewhere it's kept. The ticket gives it "today's keys" if they type it,
+   and I don't count keeping as having keys. So it's its own keys, as it is with no escape key. Both
+   type it exactly. It takes a scheme or a list that leaves a syllable with no keys.
 
 ## Rules that must always hold
 1. A syllable that the package writes never has more than one tone mark.
@@ -11,13 +15,14 @@
 3. Normalizing only composes Vietnamese letters and moves the marks of valid syllables. No letter,
    capital or tone changes, and all else in my text comes back code point for code point.
 4. Keys that form no valid syllable come out exactly as I typed them, unless an escape is among them.
-5. Typing the keystrokes that I'm given brings back my text as normalized, or I'm told which word
-   can't be typed. I'm never told that of a word that my letters and digits can type. With an
-   escape key, every text has keystrokes.
+5. Typing the keystrokes that I'm given brings back my text as normalized, addresses included, or I'm
+   told which word can't be typed. I'm never told that of a word that my letters and digits can type.
+   With an escape key, every text has keystrokes.
 6. Typing a key at a time gives the same text as converting all the keys at once.
 7. Keys with no escape among them give just what they give on a keyboard with no escape key.
 8. A listed word, typed with no escape, comes out exactly as typed, all at once or a key at a time.
 9. The keys of any other word type just what they type with no list.
+10. Normalizing never changes an address.
 
 ## Other rules
 - A word is a run of letters and digits in any script, with their combining marks. It's converted
@@ -65,6 +70,13 @@
 - The standard rows allow k before every rhyme that begins with ô, as in Hồng Kông, so Telex turns
   "Kongo" into Kông. A k before a plain o is no syllable, so "kos" is previewed as kó, on its way to
   kố, but is finished as typed.
+
+### Addresses
+- A word in an address has the keys that it has elsewhere, if those type it exactly as given. Failing
+  that, it's its own keys if typing leaves it unchanged, as it does any word with a combining mark.
+  Otherwise it's untypable, or with an escape key is kept as given.
+- Addresses are found in my text as I gave it, whatever the escape key. The end of one doesn't stop
+  keeping, unless it's white space.
 
 ### The escape key, here `\`
 - Two escapes in a row, paired from the left, type one, as ordinary punctuation. The other rules are

@@ -43,7 +43,8 @@ pub const standard_endings: List<Ending> = standard.standard_endings
 
 // Returns the text with its Vietnamese letters composed (NFC), and each syllable's mark where the
 // convention puts it. Words that aren't valid syllables keep their marks where they are, and all
-// other characters come back exactly as given.
+// other characters come back exactly as given. So does an address, which runs from "://" to the
+// next white space, double quote or angle bracket.
 pub fn normalize(text: Str, convention: Convention, valid: Tables) -> Text {
   normalizing.normalize(text, convention, valid)
 }

@@ -1,6 +1,6 @@
 // Turns keystrokes into text, and text back into keystrokes.
 
-import ./combining { compose_letters }
+import ./addresses
 import ./drafts
 import ./escaped_keys
 import ./escaping
@@ -37,29 +37,32 @@ pub fn Keyboard.compose(self, keys: Str) -> Text {
 
 // Returns keys that compose to this text, as normalized for the keyboard's convention. With no
 // escape key, a word that isn't a valid syllable is its own keys, so it keeps any accents. With
-// one, this never fails. A listed word is always its own keys.
+// one, this never fails. A listed word is always its own keys, and an address comes back exactly.
 pub fn Keyboard.keystrokes(self, text: Str) -> Text fails Untypable {
   claim @scheme.escape_key() is none or succeeds
 
   if @scheme.escape_key() is some(escape) { return escaped_keys.keystrokes(text, escape, self) }
-  replace_words(compose_letters(text), word => {
-    Text.from_chars(@keys_for(word.char_list()) else fail Untypable { word })
+  addresses.replace_words(text, (word, is_in_address) => {
+    Text.from_chars(@keys_for(word.char_list(), is_in_address) else fail Untypable { word })
   })
 }
 
 // Like keystrokes, but leaves an untypable word as it is, though typing it gives something else.
 pub fn Keyboard.keystrokes_lossy(self, text: Str) -> Text {
   if @scheme.escape_key() is some(escape) { return escaped_keys.keystrokes(text, escape, self) }
-  replace_words(compose_letters(text), word => {
-    keys = @keys_for(word.char_list()) else return word
+  addresses.replace_words(text, (word, is_in_address) => {
+    keys = @keys_for(word.char_list(), is_in_address) else return word
     Text.from_chars(keys)
   })
 }
 
-internal fn Keyboard.keys_for(self, word: [Char]) -> List<Char>? {
+internal fn Keyboard.keys_for(self, word: [Char], is_in_address: Bool) -> List<Char>? {
   claim if result is some(keys) {
-    @compose_word(keys) == normalize_word(word, @convention, @tables)
+    @compose_word(keys)
+      == if is_in_address { word } else { normalize_word(word, @convention, @tables) }
   }
+
+  claim if is_in_address and @compose_word(word) == word { result is not none }
 
   // A word that's no syllable is its own keys, and is refused only if typing would change it.
   claim if @tables.recognize(word) is none {
@@ -69,7 +72,10 @@ internal fn Keyboard.keys_for(self, word: [Char]) -> List<Char>? {
   claim if @scheme.foreign_words().has(word) { result is some(keys) and keys == word }
 
   listed = @scheme.foreign_words()
-  if listed.has(word) { copy word } else { @keys_avoiding(listed, word) }
+  if listed.has(word) { return copy word }
+  found = @keys_avoiding(listed, word)
+  if not is_in_address or (found is some(keys) and @compose_word(keys) == word) { return found }
+  if @compose_word(word) == word { copy word } else { none }
 }
 
 // A user's scheme and tables can clash in many ways, so the keys are tried before they're returned.

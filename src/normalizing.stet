@@ -1,13 +1,14 @@
 // Moves the tone marks of existing text.
 
-import ./combining { compose_letters }
+import ./addresses
 import ./letters { Tone, without_tone }
 import ./syllable { Convention, carries, is_written }
 import ./tables { Tables }
-import ./words { replace_words }
 
 pub fn normalize(text: Str, convention: Convention, tables: Tables) -> Text {
-  replace_words(compose_letters(text), word => {
+  addresses.replace_words(text, (word, is_in_address) => {
+    // An ASCII word has no mark to move.
+    if is_in_address or word.is_ascii() { return word }
     Text.from_chars(normalize_word(word.char_list(), convention, tables))
   })
 }

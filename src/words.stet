@@ -30,7 +30,14 @@ const keycap = '\u{20e3}'
 
 // Replaces each word, and keeps what's between them.
 pub fn replace_words<E>(text: Str, replacement: fn(Str) -> Text fails E) -> Text fails E {
-  var output = "", start = 0
+  var output = ""
+  add_replaced(edit output, text, replacement)
+  output
+}
+
+// The same, but adds the result to the output.
+pub fn add_replaced<E>(edit output: Text, text: Str, replacement: fn(Str) -> Text fails E) fails E {
+  var start = 0
   var previous: Char? = none
   for (at, c) in unicode.char_indices(text) {
     after = at + c.utf8_size()
@@ -51,7 +58,6 @@ pub fn replace_words<E>(text: Str, replacement: fn(Str) -> Text fails E) -> Text
   }
 
   if start < text.size { output.add(replacement(text[start..])) }
-  output
 }
 
 // Returns what's before the first word, that word, and what's after it.

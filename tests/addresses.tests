@@ -1,5 +1,5 @@
 import random
-import viettone { Convention, Keyboard, Untypable, normalize, standard_tables, telex }
+import viettone { Convention, Keyboard, Scheme, Untypable, normalize, standard_tables, telex }
 
 const plain = Keyboard { scheme: telex, convention: :traditional }
 
@@ -45,6 +45,36 @@ test "a word of an address that typing would respell is untypable, or is kept" {
 
   modern = Keyboard { ..plain, convention: :modern }
   check_keys(text, "https://x.vn/Khanhs_Hoaf Hoaf", each(modern, with_escape(modern)))
+}
+
+test "a word of an address is its own keys if it has no others, and typing leaves it" {
+  // The usual keys of mê are listed, and with no key to take a mark off it has no others.
+  scheme = Scheme.new(
+    tones: [('1', :acute), ('2', :grave), ('3', :hook), ('4', :tilde), ('5', :dot)],
+    shapes: [('6', 'â'), ('6', 'ô'), ('7', 'ơ'), ('7', 'ư'), ('8', 'ă'), ('9', 'đ')],
+    shortcuts: [('f', 'ê')],
+  )
+
+  keyboard = Keyboard { ..plain, scheme: scheme.with_foreign_words(["mf"]) }
+  check_keys("://mê/mế", "://mê/mf1", each(keyboard, with_escape(keyboard)))
+  expect keyboard.keystrokes("://mê mê") fails Untypable { word: "mê" }
+}
+
+test "keeping goes on past an end of an address that isn't white space" {
+  check_keys("as://Hoà>as/Hoà", `\as://Hoà>as/\Hoaf`, with_escape())
+  check_keys("://Hoà as", `://\Hoà \as`, with_escape())
+}
+
+test "the escape key may be a character that begins or ends an address" {
+  check_keys("a:/Hoà a://Hoà", "a://Hoaf a://///Hoà", with_escape(key: '/'))
+  check_keys("đ://đ", "đ:://dd:", with_escape(key: ':'))
+  check_keys("://đ>Hoà", "://đ>>Hoaf", with_escape(key: '>'))
+}
+
+test "a long address, and a long run of them, are handled to the end" {
+  text = each("://" + "Hoà/".repeat(10_000), "<://Hoà>".repeat(10_000), "://".repeat(10_000))
+  expect normalized(text + " Hoà") == text + " Hòa"
+  expect with_escape().compose(with_escape().keystrokes(text + " Hoà")) == text + " Hòa"
 }
 
 test "typing takes no notice of addresses" {

@@ -1,0 +1,51 @@
+// Finds the addresses in a text, which have to come back code point for code point.
+
+import unicode
+import ./combining { compose_letters }
+import ./words
+
+// A part of a text that's all inside an address, or all outside. The mark that begins or ends an
+// address goes with the stretch before it, so what follows a word is always in the word's stretch.
+pub data Stretch { text: Text, is_address: Bool }
+
+pub type Stretches { rest: Str, is_address: Bool }
+
+// Cuts a text into stretches, and composes the Vietnamese letters of those that aren't addresses.
+pub fn stretches(text: Str) -> Stretches { Stretches { rest: text, is_address: false } }
+
+pub Stretches is Iterator {
+  fn next(edit self) -> Stretch? {
+    if @rest.is_empty() { return none }
+
+    is_address = @is_address
+    size = if is_address { size_to_end(@rest) } else { size_to_start(@rest) }
+    given = @rest[..size]
+    @rest = @rest[size..]
+    @is_address = not is_address
+    Stretch { text: if is_address { given } else { compose_letters(given) }, is_address }
+  }
+}
+
+fn size_to_start(text: Str) -> Int {
+  (_, after) = text.cut_text("://")
+  text.size - (after else "").size
+}
+
+fn size_to_end(address: Str) -> Int {
+  for (at, c) in unicode.char_indices(address) {
+    if c.is_space() or c is '"' | '<' | '>' { return at + c.utf8_size() }
+  }
+
+  address.size
+}
+
+// Replaces each word of the text's stretches, and says whether it's in an address.
+pub fn replace_words<E>(text: Str, replacement: fn(Str, Bool) -> Text fails E) -> Text fails E {
+  var output = ""
+  output.reserve(text.size)
+  for stretch in stretches(text) {
+    words.add_replaced(edit output, stretch.text, word => replacement(word, stretch.is_address))
+  }
+
+  output
+}
