@@ -76,7 +76,8 @@ fn all_syllables(convention: Convention) -> List<Text> {
       ending = rhyme.trim_prefix(vowels)
       word = onset + starred(vowels, ending, convention) + ending
       for tone in Tone.all {
-        if ending is "c" | "ch" | "k" | "p" | "t" and tone is not :acute | :dot { continue }
+        if ending is "c" | "ch" | "p" | "t" and tone is not :acute | :dot { continue }
+        if ending == "k" and tone is not :level | :acute | :dot { continue }
         found.push(unicode.nfc(word.replace("*", combining_mark(tone))))
       }
     }
