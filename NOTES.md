@@ -59,14 +59,15 @@
 - A key that already has accents types its letter and its tone, so "hòan" is typed as hoàn.
 - A preview has accents while more letters and marks could make the word valid, even if the scheme has
   no key that could still add them. "vieet" shows as viêt, but is finished as vieet, since the
-  standard tables allow only two tones before c, ch, k, p and t. A word that's already valid is shown
+  standard tables allow only two tones before c, ch, p and t. A word that's already valid is shown
   as it would be finished.
 - Keystrokes have each shape's key after its letter and the tone's key last. Those keys are capitals
   only if the whole syllable is. With no escape key, a word that's no syllable, such as "café", is its
   own keys.
 - Keystrokes use a letter's shape key in preference to a shortcut, and otherwise the first key listed.
   If those keys don't type the syllable, it gets any other ASCII keys that do.
-- The standard tables also allow ă and â alone, and the names Kạn, Đắk and Lắk.
+- The standard tables also allow ă and â alone, and the name Kạn. They allow a final k only after đă
+  and lă, with no tone mark, the acute or the dot, as in Đăk Nông and Đắk Lắk.
 - The standard rows allow k before every rhyme that begins with ô, as in Hồng Kông, so Telex turns
   "Kongo" into Kông. A k before a plain o is no syllable, so "kos" is previewed as kó, on its way to
   kố, but is finished as typed.

@@ -46,8 +46,10 @@ pub const standard_endings: List<Ending> = free_endings + stops
 
 const free_endings: List<Ending> = entries("- m n ng nh").map(letters => Ending { letters })
 
-const stops: List<Ending> =
-  entries("c ch k p t").map(letters => Ending { letters, tones: [:acute, :dot] })
+// Names with a final k are often written with no mark, as in Đăk Nông.
+const stops: List<Ending> = entries("c ch k p t").map(letters => {
+  Ending { letters, tones: if letters == "k" { [:level, :acute, :dot] } else { [:acute, :dot] } }
+})
 
 pub const standard_tables: Tables = Tables.new(
   standard_onsets, standard_vowels, standard_endings,
