@@ -1,10 +1,7 @@
 # Notes
 
 ## Open questions
-1. Which keys should a syllable get when its usual ones are a listed word? The ticket doesn't say, but
-   rule 5 calls for some. For now they're the shortest others that type it, with or without an escape
-   key, and may look odd. With `tree` listed, Telex's keystrokes for trê are `treefz`.
-2. With an escape key, which keys does a syllable in an address get if no ASCII keys type it, but
+1. With an escape key, which keys does a syllable in an address get if no ASCII keys type it, but
    typing leaves it unchanged? Elsewhere it's kept. The ticket gives it "today's keys" if they type it,
    and I don't count keeping as having keys. So it's its own keys, as it is with no escape key. Both
    type it exactly. It takes a scheme or a list that leaves a syllable with no keys.
@@ -117,6 +114,8 @@
   listed, the keys of trêé are still `tree\es`. Two escapes cut nothing, so `tree\\` gives `tree\`.
 - A listed word is its own keystrokes, strict or lossy, even if it's a syllable such as "xoong". It
   needs no escape, and neither starts keeping nor stops it.
-- A syllable whose usual keys are listed gets other ASCII keys that aren't. If all of its keys are
-  listed, it's untypable, or with an escape key is kept.
+- A syllable whose usual keys are listed gets the shortest other ASCII keys that type it and aren't
+  listed, with or without an escape key. They may look odd, as `treefz` does for trê. If all of its keys
+  are listed, it's untypable, or with an escape key is kept.
+- A long text that repeats such syllables gets its keystrokes about as fast as it does with no list.
 - Normalizing and splitting ignore the list.

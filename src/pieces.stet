@@ -7,7 +7,7 @@ import ./foreign_words { no_words }
 import ./keyboard { Keyboard }
 import ./letters { Letter, Tone, tone_of, without_tone }
 import ./scheme { Scheme }
-import ./spelling
+import ./spelling { Searches }
 import ./syllable { Syllable, has_at_most_one_mark, is_written }
 import ./tables { Ending, Onset, Tables, Vowels }
 
@@ -51,20 +51,22 @@ fn compose_piece(keys: [Char], keyboard: Keyboard, stage: Stage) -> List<Char> {
 
 // Returns ASCII keys that type just this piece. They may be a listed word, since no piece is looked
 // up.
-pub fn keys_for_piece(piece: [Char], keyboard: Keyboard) -> List<Char>? {
-  if piece is ['đ' | 'Đ'] { return keys_for_d(Letter(piece[0]), keyboard) }
-  keys = try keyboard.keys_avoiding(no_words, piece)
+pub fn keys_for_piece(piece: [Char], keyboard: Keyboard, edit searches: Searches) -> List<Char>? {
+  if piece is ['đ' | 'Đ'] { return keys_for_d(Letter(piece[0]), keyboard, edit searches) }
+  keys = try keyboard.keys_avoiding(no_words, piece, edit searches)
   if are_ascii(keys) and compose_piece(keys, keyboard, :finished) == piece { keys } else { none }
 }
 
 pub fn are_ascii(chars: [Char]) -> Bool { chars.all(c => c <= '\u{7f}') }
 
-fn keys_for_d(letter: Letter, keyboard: Keyboard) -> List<Char>? {
+fn keys_for_d(letter: Letter, keyboard: Keyboard, edit searches: Searches) -> List<Char>? {
   goal = Syllable { letters: [letter], tone: :level }
   usual = spelling.usual_keys(goal, keyboard.scheme, d_tables)
   if compose_piece(usual, keyboard, :finished) == [Char(letter)] { return usual }
-  spelling.other_keys(goal, keyboard.scheme, d_tables, no_words)
-    .first_where(keys => compose_piece(keys, keyboard, :finished) == [Char(letter)])
+  searches.get_or_insert_by(goal, () => {
+    spelling.other_keys(goal, keyboard.scheme, d_tables, no_words)
+      .first_where(keys => compose_piece(keys, keyboard, :finished) == [Char(letter)])
+  })
 }
 
 // A key is only read as đ by tables that have one. The user's may not, and 100đ mustn't need them

@@ -50,6 +50,11 @@ test "a syllable whose usual keys are listed gets others" {
   check_keys("giấy Ã", "gia6y1 A14", listing(["a4"], vni))
 }
 
+test "a syllable that comes again gets the keys for its own case and tone" {
+  keyboard = listing(["tree", "trees", "cos"])
+  check_keys("trê Trê trế có ".repeat(3), "treefz Treefz trese cofs ".repeat(3), keyboard)
+}
+
 test "a syllable's other keys avoid the list too" {
   check_keys("trê", "treerz", listing(["tree", "treefz", "TREEJZ"]))
 
@@ -75,6 +80,18 @@ test "a syllable whose only keys are listed is untypable, or is kept" {
   expect keyboard.keystrokes("mê") fails Untypable { word: "mê" }
   expect keyboard.keystrokes_lossy("mê mế") == "mê mf1"
   check_keys("mê mế", `\mê mf1`, with_escape(keyboard))
+}
+
+test "a syllable's keys as a word don't stand in for its keys as a piece, or the other way" {
+  // The second u of cứu would take the horn back, so it needs a search with or without the list.
+  scheme = Scheme.new(
+    tones: [('1', :acute), ('2', :grave), ('3', :hook), ('4', :tilde), ('5', :dot)],
+    shapes: [('6', 'â'), ('6', 'ê'), ('6', 'ô'), ('7', 'ơ'), ('u', 'ư'), ('8', 'ă'), ('9', 'đ')],
+  )
+
+  keyboard = with_escape(listing(["cuuuu1"], scheme))
+  check_keys("cứu cứux cứu", `cuuu1u cuuuu1\x cuuu1u`, keyboard)
+  check_keys("cứux cứu", `cuuuu1\x cuuu1u`, keyboard)
 }
 
 test "keys are found past thousands of listed words that would type the syllable" {
