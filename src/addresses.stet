@@ -4,8 +4,8 @@ import unicode
 import ./combining { compose_letters }
 import ./words
 
-// A part of a text that's all inside an address, or all outside. The mark that begins or ends an
-// address goes with the stretch before it, so what follows a word is always in the word's stretch.
+// A part of a text whose words are all in an address, or all outside one. It includes the :// or
+// the character that ends it, so whatever comes just after a word is in the word's stretch.
 pub data Stretch { text: Text, is_address: Bool }
 
 pub type Stretches { rest: Str, is_address: Bool }
