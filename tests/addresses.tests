@@ -1,5 +1,5 @@
 import random
-import viettone { Convention, Keyboard, Scheme, Untypable, normalize, standard_tables, telex }
+import viettone { Convention, Keyboard, Scheme, Untypable, normalize, standard_tables, telex, vni }
 
 const plain = Keyboard { scheme: telex, convention: :traditional }
 
@@ -31,6 +31,14 @@ test "an address runs from :// to white space, a quote or an angle bracket" {
   expect normalized("Hoà://Hoà www.x.vn/Hoà hoà/thuý") == "Hòa://Hoà www.x.vn/Hòa hòa/thúy"
 }
 
+test "an address takes in what follows it up to a space, even another address" {
+  expect normalized("(https://x.vn/a),Hoà https://x.vn/Khánh Hoà")
+    == "(https://x.vn/a),Hoà https://x.vn/Khánh Hòa"
+
+  expect normalized("https://a.vn/?u=http://b.vn/Hoà thuý@x.vn")
+    == "https://a.vn/?u=http://b.vn/Hoà thúy@x.vn"
+}
+
 test "no letter in an address is composed" {
   text = "http://x.vn/Ha\u{300} Ha\u{300}"
   expect normalized(text) == "http://x.vn/Ha\u{300} Hà"
@@ -45,6 +53,23 @@ test "a word of an address that typing would respell is untypable, or is kept" {
 
   modern = Keyboard { ..plain, convention: :modern }
   check_keys(text, "https://x.vn/Khanhs_Hoaf Hoaf", each(modern, with_escape(modern)))
+}
+
+test "a code in an address is untypable, unless it's kept or listed" {
+  text = "https://x.vn/A4/Việt Hoà"
+  keyboard = Keyboard { ..plain, scheme: vni }
+  expect keyboard.keystrokes(text) fails Untypable { word: "A4" }
+  check_keys(text, `https://x.vn/\A4/\Vie6t5 Hoa2`, with_escape(keyboard))
+
+  listing_a4 = Keyboard { ..plain, scheme: vni.with_foreign_words(["a4"]) }
+  check_keys(text, "https://x.vn/A4/Vie6t5 Hoa2", listing_a4)
+}
+
+test "a word of an address is cut as any other is" {
+  text = "https://x.vn/Krông/100đ/hoà/an hoà"
+  check_keys(text, `https://x.vn/Kr\oong/100\dd/\hoà/an hoaf`, with_escape())
+  expect plain.keystrokes(text) fails Untypable { word: "hoà" }
+  expect plain.keystrokes_lossy(text) == "https://x.vn/Krông/100đ/hoà/an hoaf"
 }
 
 test "a word of an address is its own keys if it has no others, and typing leaves it" {

@@ -43,6 +43,18 @@ test "backspace takes back one key" {
   expect shown == ["hoàn", "hòa", "hoa", "ho", "h", ""]
 }
 
+test "a final k is previewed with any tone, but finished only with one that it allows" {
+  expect previews("DDawkj") == "D Đ Đa Đă Đăk Đặk"
+
+  (keys, shown, finished) = each(("DDawkj", "Đặk", "Đặk"), ("DDawkf", "Đằk", "DDawkf"))
+  var composer = Composer.new(traditional)
+  for key in keys.chars { _ = composer.press(key) }
+  expect composer.preview() == shown and composer.finish() == finished
+
+  for key in keys.chars { _ = composer.press(key) }
+  expect composer.backspace() and composer.preview() == "Đăk" and composer.finish() == "Đăk"
+}
+
 const likely_keys = "aaeoouuiywwsfrxjzddnghtcqOW ,1ờ\u{301}\u{fe0f}\u{20e3}"
 
 type Step = press(u8) | press_any(Char) | backspace

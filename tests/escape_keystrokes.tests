@@ -17,6 +17,7 @@ test "words that need no escape have their usual keys" {
 test "each escape character is doubled" {
   check_keys(`\list`, `\\\list`)
   check_keys(`hòa\bình \\ as\as\`, `hoaf\\binhf \\\\ \as\\as\\`)
+  check_keys(`C:\Users\an`, `C:\\Users\\an`)
   check_keys(`~list C:\a`, `~~~list C:\a`, with_escape(key: '~'))
   check_keys("a\\\u{301}", "a\\\\\u{301}")
 }
@@ -51,6 +52,7 @@ test "a kept word is normalized" {
 test "an accented word that's no syllable is cut into pieces" {
   check_keys("Krông môđun NĐ-CP HĐND 100đ đ/c", `Kr\oong moo\ddun N\DD-CP H\DD\ND 100\dd dd\/c`)
   check_keys("giấy A4, ĐH", `gia6y1 \A4, D9\H`, with_escape(vni))
+  check_keys("Krông Păk, ĐăkNông", `Kr\oong P\aw\k, Ddawk\Noong`)
   check_keys("café lôgíc", `ca\f\es loo\gics`)
   check_keys("cafe\u{301} test/Krông", `ca\f\es \test/\Kr\oong`)
   check_keys("ĐH 100đ", `Z\H 100\9`, with_escape(shortcut_scheme()))

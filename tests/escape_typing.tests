@@ -66,6 +66,12 @@ test "two escapes type one, and an escape with no other use types itself" {
   check_types("\\\u{301}as \\ℹas", "\\\u{301}á \\ℹá")
 }
 
+test "a Windows path needs each backslash doubled, or another escape key" {
+  check_types(`C:\Users\an`, `C:Users\an`)
+  check_types(`C:\\Users\\an`, `C:\Users\an`)
+  check_types(`~C:\Users\list`, `C:\Users\list`, with_escape('~'))
+}
+
 test "an escape after a keycap is inside no word" {
   keycap = each("1\u{20e3}", "1\u{fe0f}\u{20e3}")
   check_types("{keycap}\\list", "{keycap}list")

@@ -50,6 +50,11 @@ test "a syllable whose usual keys are listed gets others" {
   check_keys("giấy Ã", "gia6y1 A14", listing(["a4"], vni))
 }
 
+test "listing an untypable word gives keys both to it and to the syllable that it typed" {
+  expect listing([]).keystrokes("lăk lawk") fails Untypable { word: "lawk" }
+  check_keys("lăk lawk", "lakw lawk", listing(["lawk"]))
+}
+
 test "a syllable that comes again gets the keys for its own case and tone" {
   keyboard = listing(["tree", "trees", "cos"])
   check_keys("trê Trê trế có ".repeat(3), "treefz Treefz trese cofs ".repeat(3), keyboard)
