@@ -2,32 +2,29 @@
 
 import ./drafts
 import ./keyboard { Keyboard }
+import ./keys_for_word { KeyFinder, are_ascii }
 import ./letters { Letter, without_tone }
-import ./pieces { are_ascii, compose_cut_word, keys_for_piece }
-import ./spelling { Searches }
+import ./pieces { compose_cut_word }
 import ./syllable { Syllable }
 import ./tables { Tables }
 
 // Returns the pieces' keys, with escapes between them. The first piece is the longest that lets the
 // rest be typed, then the second, and so on.
-pub fn cut_keys(
-  word: [Char],
-  escape: Char,
-  keyboard: Keyboard,
-  edit searches: Searches,
-) -> List<Char>? {
-  claim if result is some(keys) { compose_cut_word(keys, escape, keyboard, :finished) == word }
+pub fn cut_keys(word: [Char], escape: Char, edit finder: KeyFinder) -> List<Char>? {
+  claim if result is some(keys) {
+    compose_cut_word(keys, escape, finder.keyboard, :finished) == word
+  }
 
+  keyboard = finder.keyboard
   if are_ascii(word) or keyboard.tables.recognize(word) is not none { return none }
   if word.any(c => c > '\u{7f}' and Letter.of(without_tone(c)) is none) { return none }
 
-  ends = piece_ends(word, keyboard, edit searches)
+  ends = piece_ends(word, edit finder)
   var keys = List<Char>(), start = 0
   while start < word.size {
     end = try ends[start]
     if start > 0 { keys.push(escape) }
-    piece = keys_for_piece(word[start..end], keyboard, edit searches)
-    keys.append(piece else panic("each piece has keys"))
+    keys.append(finder.piece_keys(word[start..end]) else panic("each piece has keys"))
     start = end
   }
 
@@ -48,14 +45,14 @@ type Search {
   seen: Map<(Int, Syllable), Int> = Map(),
 }
 
-fn piece_ends(word: [Char], keyboard: Keyboard, edit searches: Searches) -> List<Int?> {
+fn piece_ends(word: [Char], edit finder: KeyFinder) -> List<Int?> {
   var search = Search { ends: List<Int?>.filled(word.size, none), furthest: word.size }
   search.ends.push(word.size)
   for start in reverse 0..word.size {
     if word[start] > '\u{7f}' { search.furthest = none }
-    limit = start + short_size(word[start..], keyboard.tables)
-    end = search.long_end(word, start, limit, keyboard)
-      else search.short_end(word, start, limit, keyboard, edit searches)
+    limit = start + short_size(word[start..], finder.keyboard.tables)
+    end = search.long_end(word, start, limit, finder.keyboard)
+      else search.short_end(word, start, limit, edit finder)
     search.ends[start] = end
     if end is not none and search.furthest is none { search.furthest = start }
   }
@@ -75,19 +72,9 @@ fn short_size(rest: [Char], tables: Tables) -> Int {
   min(max(begun.size, 2), rest.size)
 }
 
-fn Search.short_end(
-  self,
-  word: [Char],
-  start: Int,
-  limit: Int,
-  keyboard: Keyboard,
-  edit searches: Searches,
-) -> Int? {
+fn Search.short_end(self, word: [Char], start: Int, limit: Int, edit finder: KeyFinder) -> Int? {
   for end in reverse start + 1..=limit {
-    if @ends[end] is not none
-        and keys_for_piece(word[start..end], keyboard, edit searches) is not none {
-      return end
-    }
+    if @ends[end] is not none and finder.piece_keys(word[start..end]) is not none { return end }
   }
 
   none

@@ -3,20 +3,12 @@
 import ./addresses { stretches }
 import ./cutting { cut_keys }
 import ./keyboard { Keyboard }
+import ./keys_for_word { KeyFinder }
 import ./normalizing { normalize_word }
-import ./spelling { Searches }
 import ./words { first_word }
 
-type KeyFinder {
-  keyboard: read Keyboard,
-  escape: Char,
-  // These are kept apart, since a word's keys have to avoid the list and a piece's don't.
-  words: Searches = Searches(),
-  pieces: Searches = Searches(),
-}
-
 pub fn keystrokes(text: Str, escape: Char, keyboard: Keyboard) -> Text {
-  var output = "", is_keeping = false, finder = KeyFinder { keyboard, escape }
+  var output = "", is_keeping = false, finder = KeyFinder.new(keyboard)
 
   // Addresses are found first, since doubling a / could make a :// that the text doesn't have.
   for stretch in stretches(text) {
@@ -27,7 +19,7 @@ pub fn keystrokes(text: Str, escape: Char, keyboard: Keyboard) -> Text {
       if has_space(gap) { is_keeping = false }
 
       chars = word.char_list()
-      keys = finder.keys_before(after, chars, stretch.is_address)
+      keys = keys_before(after, chars, stretch.is_address, escape, edit finder)
 
       // A word that's its own keys comes out the same either way.
       should_keep = keys is none or (is_keeping and keys == chars)
@@ -52,12 +44,18 @@ fn kept(word: [Char], is_in_address: Bool, keyboard: Keyboard) -> List<Char> {
 }
 
 // Returns keys that type a word when it isn't kept, and comes just before this text.
-fn KeyFinder.keys_before(edit self, next: Str, word: [Char], is_in_address: Bool) -> List<Char>? {
+fn keys_before(
+  next: Str,
+  word: [Char],
+  is_in_address: Bool,
+  escape: Char,
+  edit finder: KeyFinder,
+) -> List<Char>? {
   // An escape at the word's end would pair up with one that came next.
-  if cut_keys(word, @escape, @keyboard, edit @pieces) is some(keys)
-      and not (keys.last() == @escape and next.starts_with("{@escape}")) {
+  if cut_keys(word, escape, edit finder) is some(keys)
+      and not (keys.last() == escape and next.starts_with("{escape}")) {
     return keys
   }
 
-  @keyboard.keys_for(word, is_in_address, edit @words)
+  finder.word_keys(word, is_in_address)
 }

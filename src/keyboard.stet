@@ -4,12 +4,10 @@ import ./addresses
 import ./drafts
 import ./escaped_keys
 import ./escaping
-import ./foreign_words { ForeignWords }
 import ./harms { has_letters_of, has_tone_of }
 import ./key_rules { show_as, type_out }
-import ./normalizing { normalize_word }
+import ./keys_for_word { KeyFinder }
 import ./scheme { Scheme }
-import ./spelling { Searches }
 import ./standard { standard_tables }
 import ./syllable { Convention, Syllable, has_at_most_one_mark, is_written }
 import ./tables { Tables }
@@ -42,9 +40,9 @@ pub fn Keyboard.keystrokes(self, text: Str) -> Text fails Untypable {
   claim @scheme.escape_key() is none or succeeds
 
   if @scheme.escape_key() is some(escape) { return escaped_keys.keystrokes(text, escape, self) }
-  var searches = Searches()
+  var finder = KeyFinder.new(self)
   addresses.replace_words(text, (word, is_in_address) => {
-    keys = @keys_for(word.char_list(), is_in_address, edit searches) else fail Untypable { word }
+    keys = finder.word_keys(word.char_list(), is_in_address) else fail Untypable { word }
     Text.from_chars(keys)
   })
 }
@@ -52,64 +50,11 @@ pub fn Keyboard.keystrokes(self, text: Str) -> Text fails Untypable {
 // Like keystrokes, but leaves an untypable word as it is, though typing it gives something else.
 pub fn Keyboard.keystrokes_lossy(self, text: Str) -> Text {
   if @scheme.escape_key() is some(escape) { return escaped_keys.keystrokes(text, escape, self) }
-  var searches = Searches()
+  var finder = KeyFinder.new(self)
   addresses.replace_words(text, (word, is_in_address) => {
-    keys = @keys_for(word.char_list(), is_in_address, edit searches) else return word
+    keys = finder.word_keys(word.char_list(), is_in_address) else return word
     Text.from_chars(keys)
   })
-}
-
-internal fn Keyboard.keys_for(
-  self,
-  word: [Char],
-  is_in_address: Bool,
-  edit searches: Searches,
-) -> List<Char>? {
-  claim if result is some(keys) {
-    @compose_word(keys)
-      == if is_in_address { word } else { normalize_word(word, @convention, @tables) }
-  }
-
-  claim if is_in_address and @compose_word(word) == word { result is not none }
-
-  // A word that's no syllable is its own keys, and is refused only if typing would change it.
-  claim if @tables.recognize(word) is none {
-    if @compose_word(word) == word { result is some(keys) and keys == word } else { result is none }
-  }
-
-  claim if @scheme.foreign_words().has(word) { result is some(keys) and keys == word }
-
-  listed = @scheme.foreign_words()
-  if listed.has(word) { return copy word }
-  found = @keys_avoiding(listed, word, edit searches)
-  if not is_in_address or (found is some(keys) and @compose_word(keys) == word) { return found }
-  if @compose_word(word) == word { copy word } else { none }
-}
-
-// A user's scheme and tables can clash in many ways, so the keys are tried before they're returned.
-internal fn Keyboard.keys_avoiding(
-  self,
-  listed: ForeignWords,
-  word: [Char],
-  edit searches: Searches,
-) -> List<Char>? {
-  goal = normalize_word(word, @convention, @tables)
-  found = @tables.recognize(word) else {
-    return if @compose_keys(word) == word { copy word } else { none }
-  }
-
-  usual = spelling.usual_keys(found, @scheme, @tables)
-  if @are_keys_of(goal, usual, listed) { return usual }
-  other = try searches.get_or_insert_by(found, () => {
-    spelling.other_keys(found, @scheme, @tables, listed)
-      .first_where(keys => @are_keys_of(goal, keys, listed))
-  })
-
-  if @are_keys_of(goal, other, listed) { other } else { none }
-}
-
-fn Keyboard.are_keys_of(self, word: [Char], keys: [Char], listed: ForeignWords) -> Bool {
-  not listed.has(keys) and @compose_keys(keys) == word
 }
 
 internal fn Keyboard.compose_word(self, keys: [Char]) -> List<Char> {

@@ -1,13 +1,11 @@
-// Converts a word that escapes cut into pieces, and finds the keys of a piece.
+// Converts a word that escapes cut into pieces.
 
 import ./combining { is_combining_mark }
 import ./drafts
 import ./escaping { Stage }
-import ./foreign_words { no_words }
 import ./keyboard { Keyboard }
 import ./letters { Letter, Tone, tone_of, without_tone }
 import ./scheme { Scheme }
-import ./spelling { Searches }
 import ./syllable { Syllable, has_at_most_one_mark, is_written }
 import ./tables { Ending, Onset, Tables, Vowels }
 
@@ -40,7 +38,7 @@ pub fn compose_cut_word(
   with_one_mark(word, keyboard)
 }
 
-fn compose_piece(keys: [Char], keyboard: Keyboard, stage: Stage) -> List<Char> {
+pub fn compose_piece(keys: [Char], keyboard: Keyboard, stage: Stage) -> List<Char> {
   if keyboard.syllable_for(keys) is some(found) { return found.write(keyboard.convention) }
   if lone_d(keys, keyboard.scheme) is some(letter) { return [Char(letter)] }
   match stage {
@@ -49,29 +47,9 @@ fn compose_piece(keys: [Char], keyboard: Keyboard, stage: Stage) -> List<Char> {
   }
 }
 
-// Returns ASCII keys that type just this piece. They may be a listed word, since no piece is looked
-// up.
-pub fn keys_for_piece(piece: [Char], keyboard: Keyboard, edit searches: Searches) -> List<Char>? {
-  if piece is ['đ' | 'Đ'] { return keys_for_d(Letter(piece[0]), keyboard, edit searches) }
-  keys = try keyboard.keys_avoiding(no_words, piece, edit searches)
-  if are_ascii(keys) and compose_piece(keys, keyboard, :finished) == piece { keys } else { none }
-}
-
-pub fn are_ascii(chars: [Char]) -> Bool { chars.all(c => c <= '\u{7f}') }
-
-fn keys_for_d(letter: Letter, keyboard: Keyboard, edit searches: Searches) -> List<Char>? {
-  goal = Syllable { letters: [letter], tone: :level }
-  usual = spelling.usual_keys(goal, keyboard.scheme, d_tables)
-  if compose_piece(usual, keyboard, :finished) == [Char(letter)] { return usual }
-  searches.get_or_insert_by(goal, () => {
-    spelling.other_keys(goal, keyboard.scheme, d_tables, no_words)
-      .first_where(keys => compose_piece(keys, keyboard, :finished) == [Char(letter)])
-  })
-}
-
 // A key is only read as đ by tables that have one. The user's may not, and 100đ mustn't need them
 // to.
-const d_tables: Tables = Tables.new(
+pub const d_tables: Tables = Tables.new(
   [Onset { letters: "đ" }],
   [Vowels { letters: "a", endings: [""] }],
   [Ending { letters: "" }],

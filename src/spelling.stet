@@ -39,11 +39,6 @@ fn cased(key: Char, is_capital: Bool) -> Char {
   if is_capital { key.upper_ascii() } else { key }
 }
 
-// The keys that were chosen from other_keys for each syllable, or none if none would do. A search
-// takes as long as a hundred words, so it's made once for a whole text. The answers only hold for
-// one keyboard and one list.
-pub type Searches = Map<Syllable, List<Char>?>
-
 const plain_keys = "abcdefghijklmnopqrstuvwxyz0123456789ABCDEFGHIJKLMNOPQRSTUVWXYZ"
 
 // Lists other keys to try, for when the usual ones clash or are listed. If any plain keys that

@@ -1,0 +1,108 @@
+// Finds the keys that type one whole word, or one piece of a cut word.
+
+import ./foreign_words { ForeignWords, no_words }
+import ./keyboard { Keyboard }
+import ./letters { Letter }
+import ./normalizing { normalize_word }
+import ./pieces { compose_piece, d_tables }
+import ./spelling
+import ./syllable { Syllable }
+import ./tables { Tables }
+
+// A search for a syllable's keys takes as long as a hundred words, so a finder remembers each one.
+// Use the same finder for a whole text.
+pub type KeyFinder {
+  pub readonly keyboard: read Keyboard,
+  // What each search found, or none if no keys would do.
+  searches: Map<(Syllable, Role), List<Char>?>,
+}
+  // Keys were tried when they were found, so they needn't be tried each time that they're used.
+  claim every sought: (Syllable, Role) {
+    if @searches.get(sought) is some(some(keys)) {
+      sought.1.types(keys, @keyboard) == sought.0.write(@keyboard.convention)
+    }
+  }
+
+// What some keys will be typed as.
+type Role = word | piece | lone_d
+
+pub fn KeyFinder.new(keyboard: Keyboard) -> KeyFinder { KeyFinder { keyboard, searches: Map() } }
+
+pub fn KeyFinder.word_keys(edit self, word: [Char], is_in_address: Bool) -> List<Char>? {
+  spec keyboard = old @keyboard
+  claim if result is some(keys) {
+    keyboard.compose_word(keys)
+      == if is_in_address {
+        word
+      } else {
+        normalize_word(word, keyboard.convention, keyboard.tables)
+      }
+  }
+
+  claim if is_in_address and keyboard.compose_word(word) == word { result is not none }
+
+  // A word that's no syllable is its own keys, and is refused only if typing would change it.
+  claim if keyboard.tables.recognize(word) is none {
+    if keyboard.compose_word(word) == word {
+      result is some(keys) and keys == word
+    } else {
+      result is none
+    }
+  }
+
+  claim if keyboard.scheme.foreign_words().has(word) { result is some(keys) and keys == word }
+
+  if @keyboard.scheme.foreign_words().has(word) { return copy word }
+  if @keyboard.tables.recognize(word) is some(found) {
+    if not is_in_address { return @syllable_keys(found, :word) }
+    if found.write(@keyboard.convention) == word and @syllable_keys(found, :word) is some(keys) {
+      return keys
+    }
+  }
+
+  if @keyboard.compose_keys(word) == word { copy word } else { none }
+}
+
+// Returns ASCII keys that type just this piece. They may be a listed word, since no piece is looked
+// up.
+pub fn KeyFinder.piece_keys(edit self, piece: [Char]) -> List<Char>? {
+  if piece is ['đ' | 'Đ'] {
+    return @syllable_keys(Syllable { letters: [Letter(piece[0])], tone: :level }, :lone_d)
+  }
+
+  keys = if @keyboard.tables.recognize(piece) is some(found) {
+    try @syllable_keys(found, :piece)
+  } else {
+    copy piece
+  }
+
+  if are_ascii(keys) and compose_piece(keys, @keyboard, :finished) == piece { keys } else { none }
+}
+
+pub fn are_ascii(chars: [Char]) -> Bool { chars.all(c => c <= '\u{7f}') }
+
+// A user's scheme and tables can clash in many ways, so keys are tried before they're returned.
+fn KeyFinder.syllable_keys(edit self, goal: Syllable, role: Role) -> List<Char>? {
+  claim if result is some(keys) {
+    role.types(keys, @keyboard) == goal.write(@keyboard.convention)
+  }
+
+  keyboard = @keyboard
+  tables = if role == :lone_d { d_tables } else { keyboard.tables }
+  listed = if role == :word { keyboard.scheme.foreign_words() } else { no_words }
+  written = goal.write(keyboard.convention)
+  usual = spelling.usual_keys(goal, keyboard.scheme, tables)
+  if role.types(usual, keyboard) == written { return usual }
+  @searches.get_or_insert_by((copy goal, role), () => {
+    spelling.other_keys(goal, keyboard.scheme, tables, listed)
+      .first_where(keys => role.types(keys, keyboard) == written)
+  })
+}
+
+fn Role.types(self, keys: [Char], keyboard: Keyboard) -> List<Char> {
+  match self {
+    :word => keyboard.compose_word(keys)
+    :piece => keyboard.compose_keys(keys)
+    :lone_d => compose_piece(keys, keyboard, :finished)
+  }
+}
