@@ -1,12 +1,10 @@
 // Turns keystrokes into text, and text back into keystrokes.
 
-import ./addresses
 import ./drafts
-import ./escaped_keys
+import ./keys_for_text
 import ./escaping
 import ./harms { has_letters_of, has_tone_of }
 import ./key_rules { show_as, type_out }
-import ./keys_for_word { KeyFinder }
 import ./scheme { Scheme }
 import ./standard { standard_tables }
 import ./syllable { Convention, Syllable, has_at_most_one_mark, is_written }
@@ -39,22 +37,12 @@ pub fn Keyboard.compose(self, keys: Str) -> Text {
 pub fn Keyboard.keystrokes(self, text: Str) -> Text fails Untypable {
   claim @scheme.escape_key() is none or succeeds
 
-  if @scheme.escape_key() is some(escape) { return escaped_keys.keystrokes(text, escape, self) }
-  var finder = KeyFinder.new(self)
-  addresses.replace_words(text, (word, is_in_address) => {
-    keys = finder.word_keys(word.char_list(), is_in_address) else fail Untypable { word }
-    Text.from_chars(keys)
-  })
+  keys_for_text.keystrokes(text, self, word => fail Untypable { word })
 }
 
 // Like keystrokes, but leaves an untypable word as it is, though typing it gives something else.
 pub fn Keyboard.keystrokes_lossy(self, text: Str) -> Text {
-  if @scheme.escape_key() is some(escape) { return escaped_keys.keystrokes(text, escape, self) }
-  var finder = KeyFinder.new(self)
-  addresses.replace_words(text, (word, is_in_address) => {
-    keys = finder.word_keys(word.char_list(), is_in_address) else return word
-    Text.from_chars(keys)
-  })
+  keys_for_text.keystrokes(text, self, word => word)
 }
 
 internal fn Keyboard.compose_word(self, keys: [Char]) -> List<Char> {

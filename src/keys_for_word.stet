@@ -28,39 +28,45 @@ type Role = word | piece | lone_d
 
 pub fn KeyFinder.new(keyboard: Keyboard) -> KeyFinder { KeyFinder { keyboard, searches: Map() } }
 
-pub fn KeyFinder.word_keys(edit self, word: [Char], is_in_address: Bool) -> List<Char>? {
+// A word's goal is what it has to come back as: the word as normalized, or in an address as given.
+// It has keys that type that goal, or else there's just the goal, for an escape to keep.
+pub type WordKeys = typed_by(List<Char>) | untypable(List<Char>)
+
+pub fn KeyFinder.word_keys(edit self, word: [Char], is_in_address: Bool) -> WordKeys {
   spec keyboard = old @keyboard
-  claim if result is some(keys) {
-    keyboard.compose_word(keys)
-      == if is_in_address {
-        word
-      } else {
-        normalize_word(word, keyboard.convention, keyboard.tables)
-      }
+  spec normalized = normalize_word(word, keyboard.convention, keyboard.tables)
+  spec comes_back = match result {
+    :typed_by(keys) => keyboard.compose_word(keys)
+    :untypable(kept) => kept
   }
 
-  claim if is_in_address and keyboard.compose_word(word) == word { result is not none }
+  claim comes_back == if is_in_address { word } else { normalized }
+  claim if is_in_address and keyboard.compose_word(word) == word { result is :typed_by(_) }
 
   // A word that's no syllable is its own keys, and is refused only if typing would change it.
   claim if keyboard.tables.recognize(word) is none {
     if keyboard.compose_word(word) == word {
-      result is some(keys) and keys == word
+      result is :typed_by(keys) and keys == word
     } else {
-      result is none
+      result is :untypable(_)
     }
   }
 
-  claim if keyboard.scheme.foreign_words().has(word) { result is some(keys) and keys == word }
+  claim if keyboard.scheme.foreign_words().has(word) { result is :typed_by(keys) and keys == word }
 
-  if @keyboard.scheme.foreign_words().has(word) { return copy word }
-  if @keyboard.tables.recognize(word) is some(found) {
-    if not is_in_address { return @syllable_keys(found, :word) }
-    if found.write(@keyboard.convention) == word and @syllable_keys(found, :word) is some(keys) {
-      return keys
-    }
-  }
+  if @keyboard.scheme.foreign_words().has(word) { return :typed_by(word) }
+  found = @keyboard.tables.recognize(word) else return own_keys(word, @keyboard)
 
-  if @keyboard.compose_keys(word) == word { copy word } else { none }
+  // A syllable's keys put its mark where the convention does, and an address may have it elsewhere.
+  written = found.write(@keyboard.convention)
+  goal = if is_in_address { word } else { written }
+  if goal == written and @syllable_keys(found, :word) is some(keys) { return :typed_by(keys) }
+  if is_in_address { own_keys(goal, @keyboard) } else { :untypable(goal) }
+}
+
+// The word is known not to be listed.
+fn own_keys(word: [Char], keyboard: Keyboard) -> WordKeys {
+  if keyboard.compose_keys(word) == word { :typed_by(word) } else { :untypable(word) }
 }
 
 // Returns ASCII keys that type just this piece. They may be a listed word, since no piece is looked
