@@ -2,7 +2,6 @@
 
 import unicode
 import ./combining { compose_letters }
-import ./words
 
 // A part of a text whose words are all in an address, or all outside one. It includes the :// or
 // the character that ends it, so whatever comes just after a word is in the word's stretch.
@@ -11,7 +10,7 @@ pub data Stretch { text: Text, is_address: Bool }
 pub type Stretches { rest: Str, is_address: Bool }
 
 // Cuts a text into stretches, and composes the Vietnamese letters of those that aren't addresses.
-pub fn stretches(text: Str) -> Stretches { Stretches { rest: text, is_address: false } }
+pub fn composed_stretches(text: Str) -> Stretches { Stretches { rest: text, is_address: false } }
 
 pub Stretches is Iterator {
   fn next(edit self) -> Stretch? {
@@ -37,15 +36,4 @@ fn size_to_end(address: Str) -> Int {
   }
 
   address.size
-}
-
-// Replaces each word of the text's stretches, and says whether it's in an address.
-pub fn replace_words<E>(text: Str, replacement: fn(Str, Bool) -> Text fails E) -> Text fails E {
-  var output = ""
-  output.reserve(text.size)
-  for stretch in stretches(text) {
-    words.add_replaced(edit output, stretch.text, word => replacement(word, stretch.is_address))
-  }
-
-  output
 }

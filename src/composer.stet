@@ -100,7 +100,7 @@ pub fn Composer.preview(self) -> Text {
 
   if not @held.is_empty() { return @with_escapes(:unfinished) }
   chars = @keyboard.preview_word(@keys)
-  proof words.chars_come_back(chars)
+  proof chars_come_back(chars)
   Text.from_chars(chars)
 }
 
@@ -141,3 +141,6 @@ fn Composer.with_escapes(self, stage: Stage) -> Text {
 
   escaping.compose(copy @keys + copy @held, @held[0], @keyboard, stage)
 }
+
+// This lets a claim about a Text speak of the characters that it was made from.
+proof fn chars_come_back(chars: [Char]) { claim Text.from_chars(chars).char_list() == chars }

@@ -9,7 +9,7 @@ import ./scheme { Scheme }
 import ./standard { standard_tables }
 import ./syllable { Convention, Syllable, has_at_most_one_mark, is_written }
 import ./tables { Tables }
-import ./words { replace_words }
+import ./words { add_replaced }
 
 pub data Keyboard { scheme: Scheme, convention: Convention, tables: Tables = standard_tables }
 
@@ -28,7 +28,9 @@ pub fn Keyboard.compose(self, keys: Str) -> Text {
     return escaping.compose(keys.char_list(), escape, self, :finished)
   }
 
-  replace_words(keys, word => Text.from_chars(@compose_word(word.char_list())))
+  var output = ""
+  add_replaced(edit output, keys, word => Text.from_chars(@compose_word(word.char_list())))
+  output
 }
 
 // Returns keys that compose to this text, as normalized for the keyboard's convention. With no

@@ -1,16 +1,28 @@
 // Moves the tone marks of existing text.
 
-import ./addresses
+import ./addresses { composed_stretches }
 import ./letters { Tone, without_tone }
 import ./syllable { Convention, carries, is_written }
 import ./tables { Tables }
+import ./words { add_replaced }
 
 pub fn normalize(text: Str, convention: Convention, tables: Tables) -> Text {
-  addresses.replace_words(text, (word, is_in_address) => {
-    // An ASCII word has no mark to move.
-    if is_in_address or word.is_ascii() { return word }
-    Text.from_chars(normalize_word(word.char_list(), convention, tables))
-  })
+  var output = ""
+  output.reserve(text.size)
+  for stretch in composed_stretches(text) {
+    if stretch.is_address {
+      output.add(stretch.text)
+      continue
+    }
+
+    add_replaced(edit output, stretch.text, word => {
+      // An ASCII word has no mark to move.
+      if word.is_ascii() { return word }
+      Text.from_chars(normalize_word(word.char_list(), convention, tables))
+    })
+  }
+
+  output
 }
 
 pub fn normalize_word(word: [Char], convention: Convention, tables: Tables) -> List<Char> {

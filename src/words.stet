@@ -28,15 +28,11 @@ pub fn place_of(c: Char, previous: Char?) -> Place {
 const emoji_selector = '\u{fe0f}'
 const keycap = '\u{20e3}'
 
-// Replaces each word, and keeps what's between them.
-pub fn replace_words<E>(text: Str, replacement: fn(Str) -> Text fails E) -> Text fails E {
-  var output = ""
-  add_replaced(edit output, text, replacement)
-  output
-}
+// A word and the rest of the text after it, or one character that's in no word.
+pub type Token = word(Str, Str) | gap(Char)
 
-// The same, but adds the result to the output.
-pub fn add_replaced<E>(edit output: Text, text: Str, replacement: fn(Str) -> Text fails E) fails E {
+// Visits all of a text's tokens, in order.
+pub fn walk<E>(text: Str, visit: fn(Token) fails E) fails E {
   var start = 0
   var previous: Char? = none
   for (at, c) in unicode.char_indices(text) {
@@ -46,10 +42,10 @@ pub fn add_replaced<E>(edit output: Text, text: Str, replacement: fn(Str) -> Tex
         previous = c
         continue
       }
-      :last => output.add(replacement(text[start..after]))
+      :last => visit(:word(text[start..after], text[after..]))
       :outside => {
-        if start < at { output.add(replacement(text[start..at])) }
-        output.push_char(c)
+        if start < at { visit(:word(text[start..at], text[at..])) }
+        visit(:gap(c))
       }
     }
 
@@ -57,25 +53,13 @@ pub fn add_replaced<E>(edit output: Text, text: Str, replacement: fn(Str) -> Tex
     previous = none
   }
 
-  if start < text.size { output.add(replacement(text[start..])) }
+  if start < text.size { visit(:word(text[start..], "")) }
 }
 
-// Returns what's before the first word, that word, and what's after it.
-pub fn first_word(text: Str) -> (Str, Str, Str)? {
-  (gap, rest) = unicode.split_prefix_where(text, c => place_of(c, none) == :outside)
-  if rest.is_empty() { return none }
-
-  var end = 0
-  var previous: Char? = none
-  for c in rest.chars {
-    place = place_of(c, previous)
-    if place != :outside { end += c.utf8_size() }
-    if place != :inside { break }
-    previous = c
-  }
-
-  (gap, rest[..end], rest[end..])
+// Adds the text to the output, with each word replaced and what's between them kept.
+pub fn add_replaced<E>(edit output: Text, text: Str, replacement: fn(Str) -> Text fails E) fails E {
+  walk(text, token => match token {
+    :word(word, _) => output.add(replacement(word))
+    :gap(c) => output.push_char(c)
+  })
 }
-
-// This lets a claim about a Text speak of the characters that it was made from.
-pub proof fn chars_come_back(chars: [Char]) { claim Text.from_chars(chars).char_list() == chars }
