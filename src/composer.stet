@@ -1,9 +1,9 @@
 // Takes keys one at a time, as an input method does.
 
-import ./escaping { Stage }
 import ./key_rules { show_as, type_out }
 import ./keyboard { Keyboard }
 import ./syllable { Syllable, has_at_most_one_mark, is_written }
+import ./typing_escapes { Stage }
 import ./words { place_of }
 
 // Holds the keys that aren't final yet.
@@ -32,10 +32,10 @@ pub fn Composer.press(edit self, key: Char) -> Text {
   claim if not has_escape {
     @held.is_empty() and match place_of(key, (old @keys).last()) {
       :inside => @keys == old @keys + [key] and result.is_empty()
-      :last =>
-        @keys.is_empty() and result == Text.from_chars(@keyboard.compose_word(old @keys + [key]))
-      :outside =>
-        @keys.is_empty() and result == "{Text.from_chars(@keyboard.compose_word(old @keys))}{key}"
+      :last => @keys.is_empty()
+        and result == Text.from_chars(@keyboard.compose_unless_listed(old @keys + [key]))
+      :outside => @keys.is_empty()
+        and result == "{Text.from_chars(@keyboard.compose_unless_listed(old @keys))}{key}"
     }
   }
 
@@ -59,7 +59,7 @@ pub fn Composer.press(edit self, key: Char) -> Text {
       ""
     }
     :last => {
-      word = Text.from_chars(@keyboard.compose_word(copy @keys + [key]))
+      word = Text.from_chars(@keyboard.compose_unless_listed(copy @keys + [key]))
       @keys.clear()
       word
     }
@@ -95,11 +95,11 @@ pub fn Composer.preview(self) -> Text {
 
   // A word that's already valid looks as it will when it's finished.
   claim if is_one_word and any typed: Syllable { type_out(@keys, typed, scheme, tables) } {
-    word == @keyboard.compose_word(@keys)
+    word == @keyboard.compose_unless_listed(@keys)
   }
 
   if not @held.is_empty() { return @with_escapes(:unfinished) }
-  chars = @keyboard.preview_word(@keys)
+  chars = @keyboard.preview_unless_listed(@keys)
   proof chars_come_back(chars)
   Text.from_chars(chars)
 }
@@ -120,13 +120,13 @@ pub fn Composer.backspace(edit self) -> Bool {
 pub fn Composer.finish(edit self) -> Text {
   claim @keys.is_empty() and @held.is_empty()
   claim if (old @held).is_empty() {
-    result == Text.from_chars(@keyboard.compose_word(old @keys))
+    result == Text.from_chars(@keyboard.compose_unless_listed(old @keys))
   } else {
     result == (old self).with_escapes(:finished)
   }
 
   text = if @held.is_empty() {
-    Text.from_chars(@keyboard.compose_word(@keys))
+    Text.from_chars(@keyboard.compose_unless_listed(@keys))
   } else {
     @with_escapes(:finished)
   }
@@ -139,7 +139,7 @@ pub fn Composer.finish(edit self) -> Text {
 fn Composer.with_escapes(self, stage: Stage) -> Text {
   require not @held.is_empty()
 
-  escaping.compose(copy @keys + copy @held, @held[0], @keyboard, stage)
+  typing_escapes.compose(copy @keys + copy @held, @held[0], @keyboard, stage)
 }
 
 // This lets a claim about a Text speak of the characters that it was made from.

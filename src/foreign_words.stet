@@ -36,7 +36,7 @@ pub fn ForeignWords.new(entries: [Str]) -> ForeignWords fails BadForeignWord {
     }
   }
 
-  if entries.first_where(entry => not is_word(entry.char_list())) is some(entry) {
+  if entries.first_where(entry => not is_valid_entry(entry.char_list())) is some(entry) {
     fail BadForeignWord { entry }
   }
 
@@ -72,7 +72,7 @@ pub fn ForeignWords.can_begin(self, keys: [Char]) -> Bool {
 
 pub fn lowered(keys: [Char]) -> List<Char> { keys.map(key => key.lower_ascii()) }
 
-fn is_word(entry: [Char]) -> Bool {
+fn is_valid_entry(entry: [Char]) -> Bool {
   not entry.is_empty() and entry.all(c => c is 'a'..='z' | 'A'..='Z' | '0'..='9')
 }
 

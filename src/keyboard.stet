@@ -1,14 +1,15 @@
-// Turns keystrokes into text, and text back into keystrokes.
+// The keyboard's public calls, and how it types and previews one word. Escapes are typed by the
+// typing_ modules, and keystrokes are found by the keys_for_ modules.
 
 import ./drafts
-import ./keys_for_text
-import ./escaping
 import ./harms { has_letters_of, has_tone_of }
 import ./key_rules { show_as, type_out }
+import ./keys_for_text
 import ./scheme { Scheme }
 import ./standard { standard_tables }
 import ./syllable { Convention, Syllable, has_at_most_one_mark, is_written }
 import ./tables { Tables }
+import ./typing_escapes
 import ./words { add_replaced }
 
 pub data Keyboard { scheme: Scheme, convention: Convention, tables: Tables = standard_tables }
@@ -25,11 +26,11 @@ Untypable is Shown {
 // exactly as it was typed, unless it has an escape.
 pub fn Keyboard.compose(self, keys: Str) -> Text {
   if @scheme.escape_key() is some(escape) {
-    return escaping.compose(keys.char_list(), escape, self, :finished)
+    return typing_escapes.compose(keys.char_list(), escape, self, :finished)
   }
 
   var output = ""
-  add_replaced(edit output, keys, word => Text.from_chars(@compose_word(word.char_list())))
+  add_replaced(edit output, keys, word => Text.from_chars(@compose_unless_listed(word.char_list())))
   output
 }
 
@@ -47,19 +48,21 @@ pub fn Keyboard.keystrokes_lossy(self, text: Str) -> Text {
   keys_for_text.keystrokes(text, self, word => word)
 }
 
-internal fn Keyboard.compose_word(self, keys: [Char]) -> List<Char> {
-  claim result == if @scheme.foreign_words().has(keys) { keys } else { @compose_keys(keys) }
+// Converts a whole word.
+internal fn Keyboard.compose_unless_listed(self, keys: [Char]) -> List<Char> {
+  claim result
+    == if @scheme.foreign_words().has(keys) { keys } else { @compose_ignoring_list(keys) }
 
   // Whatever is listed, no word gets a second mark, and nothing is lost or made up.
   claim result == keys or has_at_most_one_mark(result)
   claim has_letters_of(result, keys, @scheme) and has_tone_of(result, keys, @scheme)
 
   proof harms.keys_are_their_own_letters(keys, @scheme)
-  if @scheme.foreign_words().has(keys) { keys } else { @compose_keys(keys) }
+  if @scheme.foreign_words().has(keys) { keys } else { @compose_ignoring_list(keys) }
 }
 
-// Converts keys without looking them up in the list.
-internal fn Keyboard.compose_keys(self, keys: [Char]) -> List<Char> {
+// Converts keys that the list has no say in, such as a piece of a cut word.
+internal fn Keyboard.compose_ignoring_list(self, keys: [Char]) -> List<Char> {
   // Keys are only ever changed into a syllable that the tables allow, with at most one mark.
   claim result == keys or has_at_most_one_mark(result)
   claim result == keys or @tables.recognize(result) is not none
@@ -87,13 +90,13 @@ internal fn Keyboard.syllable_for(self, keys: [Char]) -> Syllable? {
   drafts.completions(draft).first_where(candidate => @tables.allows(candidate))
 }
 
-// Shows the keys of a word that isn't finished.
-internal fn Keyboard.preview_word(self, keys: [Char]) -> List<Char> {
-  if @scheme.foreign_words().has(keys) { keys } else { @preview_keys(keys) }
+// Shows a whole word that isn't finished.
+internal fn Keyboard.preview_unless_listed(self, keys: [Char]) -> List<Char> {
+  if @scheme.foreign_words().has(keys) { keys } else { @preview_ignoring_list(keys) }
 }
 
-// Shows unfinished keys without looking them up in the list.
-internal fn Keyboard.preview_keys(self, keys: [Char]) -> List<Char> {
+// Shows unfinished keys that the list has no say in.
+internal fn Keyboard.preview_ignoring_list(self, keys: [Char]) -> List<Char> {
   found = @syllable_to_show(keys) else return keys
   found.write(@convention)
 }

@@ -1,8 +1,8 @@
 // Turns a whole text into keystrokes.
 
 import ./addresses { composed_stretches }
-import ./cutting { cut_keys }
 import ./keyboard { Keyboard }
+import ./keys_for_cut_word { cut_keys }
 import ./keys_for_word { KeyFinder, WordKeys }
 import ./words { add_replaced, walk }
 

@@ -2,12 +2,12 @@
 
 import ./foreign_words { ForeignWords, no_words }
 import ./keyboard { Keyboard }
+import ./keys_for_syllable
 import ./letters { Letter }
 import ./normalizing { normalize_word }
-import ./pieces { compose_piece, d_tables }
-import ./spelling
 import ./syllable { Syllable }
 import ./tables { Tables }
+import ./typing_cut_words { compose_piece, d_tables }
 
 // A search for a syllable's keys takes as long as a hundred words, so a finder remembers each one.
 // Use the same finder for a whole text.
@@ -23,7 +23,8 @@ pub type KeyFinder {
     }
   }
 
-// What some keys will be typed as.
+// What keys are sought for, which decides how they're tried. Only a word's keys have to avoid the
+// list, and only a lone đ is typed without being a syllable that the tables allow.
 type Role = word | piece | lone_d
 
 pub fn KeyFinder.new(keyboard: Keyboard) -> KeyFinder { KeyFinder { keyboard, searches: Map() } }
@@ -36,16 +37,16 @@ pub fn KeyFinder.word_keys(edit self, word: [Char], is_in_address: Bool) -> Word
   spec keyboard = old @keyboard
   spec normalized = normalize_word(word, keyboard.convention, keyboard.tables)
   spec comes_back = match result {
-    :typed_by(keys) => keyboard.compose_word(keys)
+    :typed_by(keys) => keyboard.compose_unless_listed(keys)
     :untypable(kept) => kept
   }
 
   claim comes_back == if is_in_address { word } else { normalized }
-  claim if is_in_address and keyboard.compose_word(word) == word { result is :typed_by(_) }
+  claim if is_in_address and keyboard.compose_unless_listed(word) == word { result is :typed_by(_) }
 
   // A word that's no syllable is its own keys, and is refused only if typing would change it.
   claim if keyboard.tables.recognize(word) is none {
-    if keyboard.compose_word(word) == word {
+    if keyboard.compose_unless_listed(word) == word {
       result is :typed_by(keys) and keys == word
     } else {
       result is :untypable(_)
@@ -66,7 +67,7 @@ pub fn KeyFinder.word_keys(edit self, word: [Char], is_in_address: Bool) -> Word
 
 // The word is known not to be listed.
 fn own_keys(word: [Char], keyboard: Keyboard) -> WordKeys {
-  if keyboard.compose_keys(word) == word { :typed_by(word) } else { :untypable(word) }
+  if keyboard.compose_ignoring_list(word) == word { :typed_by(word) } else { :untypable(word) }
 }
 
 // Returns ASCII keys that type just this piece. They may be a listed word, since no piece is looked
@@ -97,18 +98,18 @@ fn KeyFinder.syllable_keys(edit self, goal: Syllable, role: Role) -> List<Char>?
   tables = if role == :lone_d { d_tables } else { keyboard.tables }
   listed = if role == :word { keyboard.scheme.foreign_words() } else { no_words }
   written = goal.write(keyboard.convention)
-  usual = spelling.usual_keys(goal, keyboard.scheme, tables)
+  usual = keys_for_syllable.usual_keys(goal, keyboard.scheme, tables)
   if role.types(usual, keyboard) == written { return usual }
   @searches.get_or_insert_by((copy goal, role), () => {
-    spelling.other_keys(goal, keyboard.scheme, tables, listed)
+    keys_for_syllable.other_keys(goal, keyboard.scheme, tables, listed)
       .first_where(keys => role.types(keys, keyboard) == written)
   })
 }
 
 fn Role.types(self, keys: [Char], keyboard: Keyboard) -> List<Char> {
   match self {
-    :word => keyboard.compose_word(keys)
-    :piece => keyboard.compose_keys(keys)
+    :word => keyboard.compose_unless_listed(keys)
+    :piece => keyboard.compose_ignoring_list(keys)
     :lone_d => compose_piece(keys, keyboard, :finished)
   }
 }

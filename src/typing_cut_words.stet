@@ -1,13 +1,13 @@
-// Converts a word that escapes cut into pieces.
+// Types a word that escapes cut into pieces.
 
 import ./combining { is_combining_mark }
 import ./drafts
-import ./escaping { Stage }
 import ./keyboard { Keyboard }
 import ./letters { Letter, Tone, tone_of, without_tone }
 import ./scheme { Scheme }
 import ./syllable { Syllable, has_at_most_one_mark, is_written }
 import ./tables { Ending, Onset, Tables, Vowels }
+import ./typing_escapes { Stage }
 
 // The keys are one word, with its escapes. The stage is that of its last piece.
 pub fn compose_cut_word(
@@ -43,7 +43,7 @@ pub fn compose_piece(keys: [Char], keyboard: Keyboard, stage: Stage) -> List<Cha
   if lone_d(keys, keyboard.scheme) is some(letter) { return [Char(letter)] }
   match stage {
     :finished => keys
-    :unfinished => keyboard.preview_keys(keys)
+    :unfinished => keyboard.preview_ignoring_list(keys)
   }
 }
 

@@ -4,9 +4,9 @@ import ./drafts
 import ./keyboard { Keyboard }
 import ./keys_for_word { KeyFinder, are_ascii }
 import ./letters { Letter, without_tone }
-import ./pieces { compose_cut_word }
 import ./syllable { Syllable }
 import ./tables { Tables }
+import ./typing_cut_words { compose_cut_word }
 
 // Returns the pieces' keys, with escapes between them. The first piece is the longest that lets the
 // rest be typed, then the second, and so on.
@@ -35,8 +35,9 @@ pub fn cut_keys(word: [Char], escape: Char, edit finder: KeyFinder) -> List<Char
   if compose_cut_word(keys, escape, keyboard, :finished) == word { keys } else { none }
 }
 
-// This works back from the end of the word, so it always knows which rests can be typed.
-type Search {
+// Where a word's pieces end. It's filled in from the end of the word, so it always knows which
+// rests can be typed.
+type CutPlan {
   // For each place, where its longest piece ends, or none if the rest can't be typed from there.
   ends: List<Int?>,
   // The furthest place whose rest can be typed, with nothing but ASCII on the way there.
@@ -46,18 +47,18 @@ type Search {
 }
 
 fn piece_ends(word: [Char], edit finder: KeyFinder) -> List<Int?> {
-  var search = Search { ends: List<Int?>.filled(word.size, none), furthest: word.size }
-  search.ends.push(word.size)
+  var plan = CutPlan { ends: List<Int?>.filled(word.size, none), furthest: word.size }
+  plan.ends.push(word.size)
   for start in reverse 0..word.size {
-    if word[start] > '\u{7f}' { search.furthest = none }
+    if word[start] > '\u{7f}' { plan.furthest = none }
     limit = start + short_size(word[start..], finder.keyboard.tables)
-    end = search.long_end(word, start, limit, finder.keyboard)
-      else search.short_end(word, start, limit, edit finder)
-    search.ends[start] = end
-    if end is not none and search.furthest is none { search.furthest = start }
+    end = plan.long_end(word, start, limit, finder.keyboard)
+      else plan.short_end(word, start, limit, edit finder)
+    plan.ends[start] = end
+    if end is not none and plan.furthest is none { plan.furthest = start }
   }
 
-  search.ends
+  plan.ends
 }
 
 // A piece that's longer than this isn't a syllable, and isn't the two keys of a đ.
@@ -72,7 +73,7 @@ fn short_size(rest: [Char], tables: Tables) -> Int {
   min(max(begun.size, 2), rest.size)
 }
 
-fn Search.short_end(self, word: [Char], start: Int, limit: Int, edit finder: KeyFinder) -> Int? {
+fn CutPlan.short_end(self, word: [Char], start: Int, limit: Int, edit finder: KeyFinder) -> Int? {
   for end in reverse start + 1..=limit {
     if @ends[end] is not none and finder.piece_keys(word[start..end]) is not none { return end }
   }
@@ -82,7 +83,7 @@ fn Search.short_end(self, word: [Char], start: Int, limit: Int, edit finder: Key
 
 // A long piece has to be its own keys, so they mustn't type a syllable. They're read just once,
 // since trying each end in turn would take minutes for a word that has thousands of mark keys.
-fn Search.long_end(edit self, word: [Char], start: Int, limit: Int, keyboard: Keyboard) -> Int? {
+fn CutPlan.long_end(edit self, word: [Char], start: Int, limit: Int, keyboard: Keyboard) -> Int? {
   furthest = try @furthest
   if furthest <= limit { return none }
 

@@ -1,7 +1,7 @@
 // Types keys that may have escapes among them.
 
 import ./keyboard { Keyboard }
-import ./pieces
+import ./typing_cut_words
 import ./words { place_of }
 
 // Whether more keys may still join a word or a piece.
@@ -48,12 +48,12 @@ pub fn compose(keys: [Char], escape: Char, keyboard: Keyboard, stage: Stage) -> 
 
 fn convert(word: [Char], escape: Char, keyboard: Keyboard, stage: Stage) -> List<Char> {
   if word.has(escape) {
-    return pieces.compose_cut_word(word, escape, keyboard, stage)
+    return typing_cut_words.compose_cut_word(word, escape, keyboard, stage)
   }
 
   match stage {
-    :finished => keyboard.compose_word(word)
-    :unfinished => keyboard.preview_word(word)
+    :finished => keyboard.compose_unless_listed(word)
+    :unfinished => keyboard.preview_unless_listed(word)
   }
 }
 
