@@ -1,5 +1,7 @@
 // The user's list of words that stay as they're typed.
 
+import ./letters { is_ascii_letter_or_digit }
+
 // An entry that was refused.
 pub data BadForeignWord { entry: Text }
 
@@ -73,7 +75,7 @@ pub fn ForeignWords.can_begin(self, keys: [Char]) -> Bool {
 pub fn lowered(keys: [Char]) -> List<Char> { keys.map(key => key.lower_ascii()) }
 
 fn is_valid_entry(entry: [Char]) -> Bool {
-  not entry.is_empty() and entry.all(c => c is 'a'..='z' | 'A'..='Z' | '0'..='9')
+  not entry.is_empty() and entry.all(c => is_ascii_letter_or_digit(c))
 }
 
 pub spec fn can_be_listed(word: [Char]) -> Bool {

@@ -14,6 +14,8 @@ pub fn is_vowel(c: Char) -> Bool {
 
 pub fn is_consonant(c: Char) -> Bool { c is 'a'..='z' | 'A'..='Z' | 'đ' | 'Đ' and not is_vowel(c) }
 
+pub fn is_ascii_letter_or_digit(c: Char) -> Bool { c is 'a'..='z' | 'A'..='Z' | '0'..='9' }
+
 // Returns the one character that shows a vowel with a tone.
 pub fn with_tone(vowel: Letter, tone: Tone) -> Char {
   require is_vowel(vowel)

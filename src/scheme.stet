@@ -1,7 +1,7 @@
 // The user's key scheme, which says what each extra letter or digit stands for.
 
 import ./foreign_words { BadForeignWord, ForeignWords, can_be_listed, is_same_word, no_words }
-import ./letters { Letter, Tone, has_shape, lower, without_shape }
+import ./letters { Letter, Tone, has_shape, is_ascii_letter_or_digit, lower, without_shape }
 
 pub type SchemeError =
   | bad_key(Char)
@@ -103,7 +103,7 @@ pub fn Scheme.with_escape(self, key: Char) -> Scheme fails BadEscapeKey {
   claim succeeds == can_be_escape(key)
   claim if succeeds { identical(result, Scheme { ..self, escape: key }) }
 
-  if key is not '!'..='~' or key is 'a'..='z' | 'A'..='Z' | '0'..='9' { fail BadEscapeKey { key } }
+  if key is not '!'..='~' or is_ascii_letter_or_digit(key) { fail BadEscapeKey { key } }
   Scheme { ..copy self, escape: key }
 }
 
@@ -197,7 +197,7 @@ fn Scheme.check_is_complete(self) fails SchemeError {
 fn checked_key(key: Char) -> Char fails SchemeError {
   claim if succeeds { result == key.lower_ascii() and is_key(result) }
 
-  if key is 'a'..='z' | 'A'..='Z' | '0'..='9' { key.lower_ascii() } else { fail :bad_key(key) }
+  if is_ascii_letter_or_digit(key) { key.lower_ascii() } else { fail :bad_key(key) }
 }
 
 fn checked_letter(c: Char) -> Letter fails SchemeError {

@@ -1,6 +1,7 @@
 // The syllable parts of standard Vietnamese spelling. These tables allow some syllables that aren't
 // words, since they only say which parts go together.
 
+import ./letters { Tone }
 import ./tables { Ending, Onset, Tables, Vowels }
 
 pub const standard_onsets: List<Onset> = free_onsets + restricted_onsets
@@ -42,14 +43,12 @@ pub const standard_vowels: List<Vowels> = [
   rows("ă", "k", after: "đ l"),  // This is for Đắk Lắk.
 ].flat_map(group => group)
 
-pub const standard_endings: List<Ending> = free_endings + stops
-
-const free_endings: List<Ending> = entries("- m n ng nh").map(letters => Ending { letters })
-
-// Names with a final k are often written with no mark, as in Đăk Nông.
-const stops: List<Ending> = entries("c ch k p t").map(letters => {
-  Ending { letters, tones: if letters == "k" { [:level, :acute, :dot] } else { [:acute, :dot] } }
-})
+pub const standard_endings: List<Ending> = [
+  ending_rows("- m n ng nh", Tone.all),
+  ending_rows("c ch", [:acute, :dot]),
+  ending_rows("k", [:level, :acute, :dot]),  // A name often has no mark here, as in Đăk Nông.
+  ending_rows("p t", [:acute, :dot]),
+].flat_map(group => group)
 
 pub const standard_tables: Tables = Tables.new(
   standard_onsets, standard_vowels, standard_endings,
@@ -61,6 +60,10 @@ fn rows(vowels: Str, endings: Str, after: Str? = none) -> List<Vowels> {
   entries(vowels).map(letters => {
     Vowels { letters, endings: entries(endings), after: after.map(onsets => entries(onsets)) }
   })
+}
+
+fn ending_rows(endings: Str, tones: [Tone]) -> List<Ending> {
+  entries(endings).map(letters => Ending { letters, tones })
 }
 
 // A dash stands for the empty onset or ending.

@@ -14,8 +14,6 @@ expect normalize("", :modern, standard_tables) == ""
 test "decomposed text is composed" {
   expect normalize("ho\u{300}a Vie\u{323}\u{302}t cafe\u{301}", :modern, standard_tables)
     == "hoà Việt café"
-
-  expect normalize("ho\u{300}a cafe\u{301}", :modern, standard_tables) == "hoà café"
 }
 
 test "a word that isn't a syllable keeps its marks" {
