@@ -1,19 +1,9 @@
 import random
-import viettone { Convention, Keyboard, Scheme, Untypable, normalize, standard_tables, telex, vni }
-
-const plain = Keyboard { scheme: telex, convention: :traditional }
-
-fn with_escape(keyboard: Keyboard = plain, key: Char = '\\') -> Keyboard {
-  Keyboard { ..keyboard, scheme: keyboard.scheme.with_escape(key) }
-}
+import viettone { Convention, Keyboard, Scheme, Untypable, normalize, standard_tables, vni }
+import ./helpers { check_keys, listing, telex_keyboard, traditional, with_escape }
 
 fn normalized(text: Str, convention: Convention = :traditional) -> Text {
   normalize(text, convention, standard_tables)
-}
-
-fn check_keys(text: Str, keys: Str, keyboard: Keyboard) {
-  expect keyboard.keystrokes(text) == keys and keyboard.keystrokes_lossy(text) == keys
-  expect keyboard.compose(keys) == normalized(text, keyboard.convention)
 }
 
 test "normalizing moves no mark in an address" {
@@ -42,34 +32,32 @@ test "an address takes in what follows it up to a space, even another address" {
 test "no letter in an address is composed" {
   text = "http://x.vn/Ha\u{300} Ha\u{300}"
   expect normalized(text) == "http://x.vn/Ha\u{300} Hà"
-  check_keys(text, "http://x.vn/Ha\u{300} Haf", each(plain, with_escape()))
+  check_keys(text, "http://x.vn/Ha\u{300} Haf", each(telex_keyboard, with_escape()))
 }
 
 test "a word of an address that typing would respell is untypable, or is kept" {
   text = "https://x.vn/Khánh_Hoà Hoà"
-  expect plain.keystrokes(text) fails Untypable { word: "Hoà" }
-  expect plain.keystrokes_lossy(text) == "https://x.vn/Khanhs_Hoà Hoaf"
+  expect telex_keyboard.keystrokes(text) fails Untypable { word: "Hoà" }
+  expect telex_keyboard.keystrokes_lossy(text) == "https://x.vn/Khanhs_Hoà Hoaf"
   check_keys(text, `https://x.vn/Khanhs_\Hoà Hoaf`, with_escape())
 
-  modern = Keyboard { ..plain, convention: :modern }
+  modern = Keyboard { ..telex_keyboard, convention: :modern }
   check_keys(text, "https://x.vn/Khanhs_Hoaf Hoaf", each(modern, with_escape(modern)))
 }
 
 test "a code in an address is untypable, unless it's kept or listed" {
   text = "https://x.vn/A4/Việt Hoà"
-  keyboard = Keyboard { ..plain, scheme: vni }
+  keyboard = traditional(vni)
   expect keyboard.keystrokes(text) fails Untypable { word: "A4" }
   check_keys(text, `https://x.vn/\A4/\Vie6t5 Hoa2`, with_escape(keyboard))
-
-  listing_a4 = Keyboard { ..plain, scheme: vni.with_foreign_words(["a4"]) }
-  check_keys(text, "https://x.vn/A4/Vie6t5 Hoa2", listing_a4)
+  check_keys(text, "https://x.vn/A4/Vie6t5 Hoa2", listing(["a4"], vni))
 }
 
 test "a word of an address is cut as any other is" {
   text = "https://x.vn/Krông/100đ/hoà/an hoà"
   check_keys(text, `https://x.vn/Kr\oong/100\dd/\hoà/an hoaf`, with_escape())
-  expect plain.keystrokes(text) fails Untypable { word: "hoà" }
-  expect plain.keystrokes_lossy(text) == "https://x.vn/Krông/100đ/hoà/an hoaf"
+  expect telex_keyboard.keystrokes(text) fails Untypable { word: "hoà" }
+  expect telex_keyboard.keystrokes_lossy(text) == "https://x.vn/Krông/100đ/hoà/an hoaf"
 }
 
 test "a word of an address is its own keys if it has no others, and typing leaves it" {
@@ -80,7 +68,7 @@ test "a word of an address is its own keys if it has no others, and typing leave
     shortcuts: [('f', 'ê')],
   )
 
-  keyboard = Keyboard { ..plain, scheme: scheme.with_foreign_words(["mf"]) }
+  keyboard = listing(["mf"], scheme)
   check_keys("://mê/mế", "://mê/mf1", each(keyboard, with_escape(keyboard)))
   expect keyboard.keystrokes("://mê mê") fails Untypable { word: "mê" }
 }
@@ -103,7 +91,7 @@ test "a long address, and a long run of them, are handled to the end" {
 }
 
 test "typing takes no notice of addresses" {
-  expect each(plain, with_escape()).compose("https://x.vn/Hoaf") == "https://x.vn/Hòa"
+  expect each(telex_keyboard, with_escape()).compose("https://x.vn/Hoaf") == "https://x.vn/Hòa"
 }
 
 // The rest of these tests build their texts from parts, so they know where each address is.
@@ -168,7 +156,7 @@ test "normalizing keeps each address, and still mends the words around it" (
 }
 
 test "keystrokes bring back each address, or name a word" (seed: u64, convention: Convention) {
-  keyboard = Keyboard { ..plain, convention }
+  keyboard = Keyboard { ..telex_keyboard, convention }
   text = random_sample(convention, seed)
   keys = keyboard.keystrokes(text.given) catch e {
     expect text.normal.contains(e.word) and keyboard.compose(e.word) != e.word
@@ -182,7 +170,7 @@ test "keystrokes bring back each address, or name a word" (seed: u64, convention
 test "keystrokes bring back each address, whatever the escape key" (seed: u64, to: Convention) {
   text = random_sample(to, seed)
   for key in `\:/"<>.`.chars {
-    keyboard = with_escape(Keyboard { ..plain, convention: to }, key)
+    keyboard = with_escape(Keyboard { ..telex_keyboard, convention: to }, key)
     expect keyboard.compose(keyboard.keystrokes(text.given)) == text.normal
   }
 }

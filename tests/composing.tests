@@ -1,7 +1,5 @@
-import viettone { Convention, Ending, Keyboard, Onset, Scheme, Tables, Vowels, telex, vni }
-
-const telex_keyboard = Keyboard { scheme: telex, convention: :traditional }
-const vni_keyboard = Keyboard { scheme: vni, convention: :modern }
+import viettone { Ending, Keyboard, Onset, Scheme, Tables, Vowels }
+import ./helpers { telex_keyboard, vni_keyboard }
 
 fn typed(keys: Str) -> Text { telex_keyboard.compose(keys) }
 

@@ -1,13 +1,5 @@
-import viettone { Ending, Keyboard, Onset, Scheme, Tables, Vowels, normalize, telex, vni }
-
-fn with_escape(scheme: Scheme = telex, key: Char = '\\') -> Keyboard {
-  Keyboard { scheme: scheme.with_escape(key), convention: :traditional }
-}
-
-fn check_keys(text: Str, keys: Str, keyboard: Keyboard = with_escape()) {
-  expect keyboard.keystrokes(text) == keys and keyboard.keystrokes_lossy(text) == keys
-  expect keyboard.compose(keys) == normalize(text, keyboard.convention, keyboard.tables)
-}
+import viettone { Ending, Keyboard, Onset, Scheme, Tables, Vowels, vni }
+import ./helpers { check_keys, traditional, with_escape }
 
 test "words that need no escape have their usual keys" {
   check_keys("", "")
@@ -46,16 +38,16 @@ fn shortcut_scheme() -> Scheme {
 
 test "a kept word is normalized" {
   check_keys("ho\u{301}a\u{300}n", `\hóàn`)
-  check_keys("HÒĂNG", `\HOẰNG`, with_escape(shortcut_scheme()))
+  check_keys("HÒĂNG", `\HOẰNG`, with_escape(traditional(shortcut_scheme())))
 }
 
 test "an accented word that's no syllable is cut into pieces" {
   check_keys("Krông môđun NĐ-CP HĐND 100đ đ/c", `Kr\oong moo\ddun N\DD-CP H\DD\ND 100\dd dd\/c`)
-  check_keys("giấy A4, ĐH", `gia6y1 \A4, D9\H`, with_escape(vni))
+  check_keys("giấy A4, ĐH", `gia6y1 \A4, D9\H`, with_escape(traditional(vni)))
   check_keys("Krông Păk, ĐăkNông", `Kr\oong P\aw\k, Ddawk\Noong`)
   check_keys("café lôgíc", `ca\f\es loo\gics`)
   check_keys("cafe\u{301} test/Krông", `ca\f\es \test/\Kr\oong`)
-  check_keys("ĐH 100đ", `Z\H 100\9`, with_escape(shortcut_scheme()))
+  check_keys("ĐH 100đ", `Z\H 100\9`, with_escape(traditional(shortcut_scheme())))
 }
 
 test "each piece's keys type just that piece" {
@@ -77,7 +69,7 @@ test "a piece with keys for marks ends where they last typed no syllable" {
 test "a word that no pieces type is its own keys, or is kept" {
   check_keys("wé hòat Zoé日 é\u{332}x", "wé hòat Zoé日 é\u{332}x")
   check_keys("hóàn hòas", `\hóàn hoaf\s`)
-  check_keys("ĂĂ", "ĂĂ", with_escape(shortcut_scheme()))
+  check_keys("ĂĂ", "ĂĂ", with_escape(traditional(shortcut_scheme())))
 }
 
 test "a lone đ isn't cut if an escape character follows it" {

@@ -1,30 +1,12 @@
-import viettone { BadEscapeKey, Composer, Ending, Keyboard, Onset, Tables, Untypable }
-import viettone { Vowels, telex, vni }
-
-const plain = Keyboard { scheme: telex, convention: :traditional }
-
-fn with_escape(key: Char = '\\', keyboard: Keyboard = plain) -> Keyboard {
-  Keyboard { ..keyboard, scheme: keyboard.scheme.with_escape(key) }
-}
-
-fn check_types(keys: Str, text: Str, keyboard: Keyboard = with_escape()) {
-  expect keyboard.compose(keys) == text
-
-  var composer = Composer.new(keyboard)
-  expect press_all(edit composer, keys) + composer.finish() == text
-}
-
-fn press_all(edit composer: Composer, keys: Str) -> Text {
-  var final = ""
-  for key in keys.chars { final.add(composer.press(key)) }
-  final
-}
+import viettone { BadEscapeKey, Composer, Ending, Keyboard, Onset, Tables, Untypable, Vowels }
+import viettone { telex, vni }
+import ./helpers { check_types, press_all, telex_keyboard, traditional, with_escape }
 
 const punctuation = "!\"#$%&'()*+,-./:;<=>?@[\\]^_`\{|}~"
 
 test "any ASCII punctuation may be the escape key" {
   key = each(punctuation.char_list())
-  check_types("{key}list as{key}{key}", "list á{key}", with_escape(key))
+  check_types("{key}list as{key}{key}", "list á{key}", with_escape(key: key))
 }
 
 test "any other character is refused, and named" {
@@ -34,9 +16,9 @@ test "any other character is refused, and named" {
 }
 
 test "only the keyboard's own escape key escapes" {
-  check_types(`~list C:\list a~~b`, `list C:\lít a~b`, with_escape('~'))
-  check_types(`\list`, `\lít`, plain)
-  expect plain.keystrokes("list") fails Untypable { word: "list" }
+  check_types(`~list C:\list a~~b`, `list C:\lít a~b`, with_escape(key: '~'))
+  check_types(`\list`, `\lít`, telex_keyboard)
+  expect telex_keyboard.keystrokes("list") fails Untypable { word: "list" }
 }
 
 test "a keyboard still has just the three fields that a user's pattern may list" {
@@ -69,7 +51,7 @@ test "two escapes type one, and an escape with no other use types itself" {
 test "a Windows path needs each backslash doubled, or another escape key" {
   check_types(`C:\Users\an`, `C:Users\an`)
   check_types(`C:\\Users\\an`, `C:\Users\an`)
-  check_types(`~C:\Users\list`, `C:\Users\list`, with_escape('~'))
+  check_types(`~C:\Users\list`, `C:\Users\list`, with_escape(key: '~'))
 }
 
 test "an escape after a keycap is inside no word" {
@@ -84,11 +66,7 @@ test "an escape after a keycap is inside no word" {
 
 test "an escape in a word cuts it into pieces" {
   check_types(`Kr\oong moo\ddun N\DD-CP H\DD\ND 100\dd dd\/c`, "Krông môđun NĐ-CP HĐND 100đ đ/c")
-  check_types(`gia6y1 \A4, D9\H`, "giấy A4, ĐH", with_escape(keyboard: Keyboard {
-    ..plain,
-    scheme: vni,
-  }))
-
+  check_types(`gia6y1 \A4, D9\H`, "giấy A4, ĐH", with_escape(traditional(vni)))
   check_types(`a\s list\ loo\gics as\日\af vieet\x as\\\`, `as lít lôgíc á日à vieetx á\\`)
 }
 
@@ -97,7 +75,7 @@ test "only a piece of a cut word gives a lone đ" {
 }
 
 test "a cut word that spells one syllable has only its last mark, in its place" {
-  modern = with_escape(keyboard: Keyboard { ..plain, convention: :modern })
+  modern = with_escape(Keyboard { ..telex_keyboard, convention: :modern })
   check_types(`hos\afn hof\a oo\too \hòa`, "hoàn hoà ôtô hòa", modern)
   check_types(`ho\af HOF\AS\N q\us\a gif\a`, "hòa HOÁN quá già")
 
@@ -120,7 +98,7 @@ test "a cut word with a combining mark comes out as typed" {
 test "a cut word follows the keyboard's tables, which needn't have a đ" {
   vowels = [Vowels { letters: "oa", endings: [""] }, Vowels { letters: "o", endings: [""] }]
   tables = Tables.new([Onset { letters: "kr" }], vowels, [Ending { letters: "" }])
-  own = with_escape(keyboard: Keyboard { scheme: telex, convention: :modern, tables })
+  own = with_escape(Keyboard { scheme: telex, convention: :modern, tables })
   check_types(`krof\a hò\a x\as 100\dd`, "kroà hòa xas 100đ", own)
 
   var composer = Composer.new(own)

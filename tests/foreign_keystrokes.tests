@@ -1,20 +1,8 @@
-import viettone { Keyboard, Scheme, Untypable, normalize, telex, vni }
-
-fn listing(words: [Str] = ["list", "test", "TREE"], scheme: Scheme = telex) -> Keyboard {
-  Keyboard { scheme: scheme.with_foreign_words(words), convention: :traditional }
-}
-
-fn with_escape(keyboard: Keyboard = listing()) -> Keyboard {
-  Keyboard { ..keyboard, scheme: keyboard.scheme.with_escape('\\') }
-}
-
-fn check_keys(text: Str, keys: Str, keyboard: Keyboard = listing()) {
-  expect keyboard.keystrokes(text) == keys and keyboard.keystrokes_lossy(text) == keys
-  expect keyboard.compose(keys) == normalize(text, keyboard.convention, keyboard.tables)
-}
+import viettone { Scheme, Untypable, vni }
+import ./helpers { check_keys, listing, with_escape }
 
 test "a listed word is its own keystrokes" {
-  keyboard = each(listing(), with_escape())
+  keyboard = each(listing(), with_escape(listing()))
   check_keys("Gửi list đến test@mail.com", "Guwir list ddeens test@mail.com", keyboard)
   check_keys("List LIST lIsT (tree)", "List LIST lIsT (tree)", keyboard)
   check_keys("giấy A4", "gia6y1 A4", listing(["a4"], vni))
@@ -30,8 +18,8 @@ test "a word that isn't listed is still untypable" {
 }
 
 test "a listed word neither starts keeping nor stops it" {
-  check_keys("test/thử", "test/thuwr", with_escape())
-  check_keys("rest/test/thử", `\rest/test/\thuwr`, with_escape())
+  check_keys("test/thử", "test/thuwr", with_escape(listing()))
+  check_keys("rest/test/thử", `\rest/test/\thuwr`, with_escape(listing()))
   check_keys(`rest/xoong list\`, `\rest/xoong list\\`, with_escape(listing(["xoong", "list"])))
 }
 
@@ -44,7 +32,7 @@ test "a syllable whose usual keys are listed gets others" {
   check_keys(
     "trê Trê TRÊ trên lít",
     "treefz Treefz TREefz treen lits",
-    each(listing(), with_escape()),
+    each(listing(), with_escape(listing())),
   )
   check_keys("xông xoong", "xongo xoong", listing(["xoong"]))
   check_keys("giấy Ã", "gia6y1 A14", listing(["a4"], vni))

@@ -1,36 +1,16 @@
-import viettone { BadForeignWord, Composer, Keyboard, Scheme, telex, vni }
-
-fn listing(words: [Str] = ["list", "test", "TREE"], scheme: Scheme = telex) -> Keyboard {
-  Keyboard { scheme: scheme.with_foreign_words(words), convention: :traditional }
-}
-
-fn with_escape(keyboard: Keyboard = listing()) -> Keyboard {
-  Keyboard { ..keyboard, scheme: keyboard.scheme.with_escape('\\') }
-}
-
-fn check_types(keys: Str, text: Str, keyboard: Keyboard = listing()) {
-  expect keyboard.compose(keys) == text
-
-  var composer = Composer.new(keyboard)
-  expect press_all(edit composer, keys) + composer.finish() == text
-}
-
-fn press_all(edit composer: Composer, keys: Str) -> Text {
-  var final = ""
-  for key in keys.chars { final.add(composer.press(key)) }
-  final
-}
+import viettone { BadForeignWord, Composer, telex, vni }
+import ./helpers { check_types, listing, press_all, with_escape }
 
 test "a listed word comes out as typed, in any case" {
-  keyboard = each(listing(), with_escape())
+  keyboard = each(listing(), with_escape(listing()))
   check_types("Guwir list ddeens test@mail.com", "Gửi list đến test@mail.com", keyboard)
   check_types("List LIST lIsT (tree)", "List LIST lIsT (tree)", keyboard)
   check_types("gia6y1 A4, A5", "giấy A4, Ạ", listing(["a4"], vni))
 }
 
 test "only a whole word matches" {
-  check_types("lits treen tets rest", "lít trên tét rét")
-  check_types("lis tre trees", "lí tre trế")
+  check_types("lits treen tets rest", "lít trên tét rét", listing())
+  check_types("lis tre trees", "lí tre trế", listing())
   check_types("as has", "as há", listing(["as"]))
 }
 
@@ -53,7 +33,7 @@ test "the first bad entry is the one that's named" {
 }
 
 test "a later list replaces an earlier one, and leaves the escape key" {
-  check_types(`list rest \test`, "lít rest test", listing(["rest"], with_escape().scheme))
+  check_types(`list rest \test`, "lít rest test", listing(["rest"], with_escape(listing()).scheme))
 }
 
 test "a list may have thousands of words, which needn't be literals" {
@@ -62,7 +42,7 @@ test "a list may have thousands of words, which needn't be literals" {
 }
 
 test "a preview is judged afresh after each key or backspace" {
-  var composer = Composer.new(each(listing(), with_escape()))
+  var composer = Composer.new(each(listing(), with_escape(listing())))
   expect press_all(edit composer, "lis") == "" and composer.preview() == "lí"
   expect composer.press('t') == "" and composer.preview() == "list"
   expect composer.backspace() and composer.preview() == "lí"
@@ -74,13 +54,13 @@ test "a preview is judged afresh after each key or backspace" {
 }
 
 test "neither a cut word nor its pieces are looked up" {
-  check_types(`list\ test\ddoo \list list`, "lít tétđô list list", with_escape())
-  check_types(`lis\t x\list`, "lít xlít", with_escape())
+  check_types(`list\ test\ddoo \list list`, "lít tétđô list list", with_escape(listing()))
+  check_types(`lis\t x\list`, "lít xlít", with_escape(listing()))
   check_types(`dd\ 100\dd dd`, "đ 100đ dd", with_escape(listing(["dd"])))
 }
 
 test "a word that no escape cuts is looked up, even among escapes" {
-  check_types(`list\\tree \as/\test as\/list`, `list\tree as/test á/list`, with_escape())
+  check_types(`list\\tree \as/\test as\/list`, `list\tree as/test á/list`, with_escape(listing()))
 }
 
 test "after an escape, a preview looks up a whole word and not a piece" {
@@ -98,7 +78,7 @@ test "after an escape, a preview looks up a whole word and not a piece" {
 }
 
 test "taking back the escape that cut a listed word brings the word back" {
-  var composer = Composer.new(with_escape())
+  var composer = Composer.new(with_escape(listing()))
   expect press_all(edit composer, `list\`) == ""
   expect composer.backspace() and composer.preview() == "list" and composer.finish() == "list"
 }

@@ -1,9 +1,7 @@
 // A keycap such as 1️⃣ is a digit and U+20E3. Its long form has U+FE0F between them.
 
-import viettone { Composer, Keyboard, normalize, standard_tables, telex, vni }
-
-const telex_keyboard = Keyboard { scheme: telex, convention: :traditional }
-const vni_keyboard = Keyboard { scheme: vni, convention: :modern }
+import viettone { Composer, Keyboard, normalize, standard_tables }
+import ./helpers { telex_keyboard, vni_keyboard }
 
 fn typed_slowly(keys: Str, keyboard: Keyboard) -> Text {
   var composer = Composer.new(keyboard), typed = ""

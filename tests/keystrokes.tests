@@ -2,9 +2,7 @@ import random
 import unicode
 import viettone { Convention, Ending, Keyboard, Scheme, Tables, Tone, Untypable, Vowels, normalize }
 import viettone { standard_endings, standard_onsets, standard_vowels, telex, vni }
-
-const telex_keyboard = Keyboard { scheme: telex, convention: :traditional }
-const vni_keyboard = Keyboard { scheme: vni, convention: :modern }
+import ./helpers { telex_keyboard, vni_keyboard }
 
 expect telex_keyboard.keystrokes("Tiếng Việt, được chứ?") == "Tieengs Vieetj, dduwowcj chuws?"
 expect vni_keyboard.keystrokes("Tiếng Việt, được chứ?") == "Tie6ng1 Vie6t5, d9u7o7c5 chu71?"
