@@ -1,10 +1,10 @@
 import unicode
-import viettone { Composer, Convention, Keyboard, telex }
+import viettone { Composer, Keyboard, telex }
+import ./helpers { press_all, telex_keyboard }
 
-const traditional = Keyboard { scheme: telex, convention: :traditional }
 const modern = Keyboard { scheme: telex, convention: :modern }
 
-fn previews(keys: Str, keyboard: Keyboard = traditional) -> Text {
+fn previews(keys: Str, keyboard: Keyboard = telex_keyboard) -> Text {
   var composer = Composer.new(keyboard), shown = List<Text>()
   for key in keys.chars {
     expect composer.press(key) == ""
@@ -29,7 +29,7 @@ test "a word goes back to its keys once it can't become a syllable" {
 }
 
 test "a word is made final by the key after it, or by finish" {
-  var composer = Composer.new(traditional)
+  var composer = Composer.new(telex_keyboard)
   expect "ddi, vieet".char_list().map(key => composer.press(key)).join("|") == "|||đi,| |||||"
   expect composer.preview() == "viêt"
   expect composer.finish() == "vieet"
@@ -37,8 +37,8 @@ test "a word is made final by the key after it, or by finish" {
 }
 
 test "backspace takes back one key" {
-  var composer = Composer.new(traditional), shown = List<Text>()
-  for key in "hoafnk".chars { _ = composer.press(key) }
+  var composer = Composer.new(telex_keyboard), shown = List<Text>()
+  _ = press_all(edit composer, "hoafnk")
   while composer.backspace() { shown.push(composer.preview()) }
   expect shown == ["hoàn", "hòa", "hoa", "ho", "h", ""]
 }
@@ -47,11 +47,11 @@ test "a final k is previewed with any tone, but finished only with one that it a
   expect previews("DDawkj") == "D Đ Đa Đă Đăk Đặk"
 
   (keys, shown, finished) = each(("DDawkj", "Đặk", "Đặk"), ("DDawkf", "Đằk", "DDawkf"))
-  var composer = Composer.new(traditional)
-  for key in keys.chars { _ = composer.press(key) }
+  var composer = Composer.new(telex_keyboard)
+  _ = press_all(edit composer, keys)
   expect composer.preview() == shown and composer.finish() == finished
 
-  for key in keys.chars { _ = composer.press(key) }
+  _ = press_all(edit composer, keys)
   expect composer.backspace() and composer.preview() == "Đăk" and composer.finish() == "Đăk"
 }
 

@@ -4,6 +4,7 @@
 import random
 import unicode
 import viettone { Composer, Convention, Keyboard, Scheme, normalize, telex, vni }
+import ./helpers { press_all, typed_slowly, with_escape }
 
 // Several of these keys are also Vietnamese letters, so that few pieces have their usual keys.
 const clashing: Scheme = Scheme.new(
@@ -28,9 +29,7 @@ fn model_of(keys: Keys, convention: Convention) -> Model {
   Model { plain: Keyboard { scheme, convention }, d_key }
 }
 
-fn Model.real(self) -> Keyboard {
-  Keyboard { ..@plain, scheme: @with_list().scheme.with_escape('\\') }
-}
+fn Model.real(self) -> Keyboard { with_escape(@with_list()) }
 
 fn Model.with_list(self) -> Keyboard {
   Keyboard { ..@plain, scheme: @plain.scheme.with_foreign_words(@listed) }
@@ -120,7 +119,7 @@ fn Model.piece(self, keys: Str) -> Text {
 
 fn Model.shown(self, keys: Str) -> Text {
   var composer = Composer.new(@plain)
-  for key in keys.chars { _ = composer.press(key) }
+  _ = press_all(edit composer, keys)
   composer.preview()
 }
 
@@ -344,7 +343,7 @@ test "any text comes back, and types alike a key at a time" (
 ) {
   escape = `\#*~'`.char_list()[Int(pick) % 5]
   plain = model_of(keys, :modern).plain
-  keyboard = Keyboard { ..plain, scheme: plain.scheme.with_escape(escape) }
+  keyboard = with_escape(plain, escape)
   text = fragments
     .map(fragment => match fragment {
       :likely(at) => Text(odd_fragments[Int(at) % odd_fragments.size])
@@ -354,10 +353,7 @@ test "any text comes back, and types alike a key at a time" (
     .join("")
 
   expect keyboard.compose(keyboard.keystrokes(text)) == normalize(text, :modern, plain.tables)
-
-  var composer = Composer.new(keyboard), typed = ""
-  for key in text.chars { typed.add(composer.press(key)) }
-  expect typed + composer.finish() == keyboard.compose(text)
+  expect typed_slowly(text, keyboard) == keyboard.compose(text)
 
   unescaped = text.replace("{escape}", "")
   expect keyboard.compose(unescaped) == plain.compose(unescaped)

@@ -3,8 +3,9 @@
 // composing to Unicode.
 
 import unicode
-import viettone { Composer, Convention, Keyboard, Onset, Tables, Tone, normalize, telex, vni }
-import viettone { standard_endings, standard_onsets, standard_tables, standard_vowels }
+import viettone { Composer, Convention, Keyboard, Onset, Tables, Tone, normalize, standard_endings }
+import viettone { standard_onsets, standard_tables, standard_vowels, telex, vni }
+import ./helpers { press_all }
 
 // Vowels with their endings, which may come after any onset.
 const rhymes = """
@@ -133,7 +134,7 @@ test "every syllable has plain keystrokes that type it" {
     keys = keyboard.keystrokes(word)
     expect keys.is_ascii() and keyboard.compose(keys) == word
 
-    for key in keys.chars { expect composer.press(key) == "" }
+    expect press_all(edit composer, keys) == ""
     expect composer.preview() == word and composer.finish() == word
   }
 }

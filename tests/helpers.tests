@@ -25,10 +25,13 @@ pub fn check_keys(text: Str, keys: Str, keyboard: Keyboard = with_escape()) {
 
 // The keys give this text, both all at once and a key at a time.
 pub fn check_types(keys: Str, text: Str, keyboard: Keyboard = with_escape()) {
-  expect keyboard.compose(keys) == text
+  expect keyboard.compose(keys) == text and typed_slowly(keys, keyboard) == text
+}
 
+// Types a key at a time, and then finishes.
+pub fn typed_slowly(keys: Str, keyboard: Keyboard) -> Text {
   var composer = Composer.new(keyboard)
-  expect press_all(edit composer, keys) + composer.finish() == text
+  press_all(edit composer, keys) + composer.finish()
 }
 
 // Returns the text that the keys make final.

@@ -1,17 +1,10 @@
 // A keycap such as 1️⃣ is a digit and U+20E3. Its long form has U+FE0F between them.
 
 import viettone { Composer, Keyboard, normalize, standard_tables }
-import ./helpers { telex_keyboard, vni_keyboard }
-
-fn typed_slowly(keys: Str, keyboard: Keyboard) -> Text {
-  var composer = Composer.new(keyboard), typed = ""
-  for key in keys.chars { typed.add(composer.press(key)) }
-  typed + composer.finish()
-}
+import ./helpers { check_types, press_all, telex_keyboard, vni_keyboard }
 
 test "a word may come straight after a short keycap" {
-  expect telex_keyboard.compose("1\u{20e3}Hoaf") == "1\u{20e3}Hòa"
-  expect typed_slowly("1\u{20e3}Hoaf", telex_keyboard) == "1\u{20e3}Hòa"
+  check_types("1\u{20e3}Hoaf", "1\u{20e3}Hòa", telex_keyboard)
   expect normalize("1\u{20e3}Hòa", :modern, standard_tables) == "1\u{20e3}Hoà"
   expect telex_keyboard.keystrokes("1\u{20e3}Hòa") == "1\u{20e3}Hoaf"
   expect vni_keyboard.compose("so1\u{20e3}") == "so1\u{20e3}"
@@ -27,7 +20,7 @@ test "any keycap is a digit to the word before it, and a gap to the word after i
   start = each("", "dò", "da", "hoaf", "hòan", "12", keycap) + keycap
   keys = start + keyboard.keystrokes("Việt")
   text = start + "Việt"
-  expect keyboard.compose(keys) == text and typed_slowly(keys, keyboard) == text
+  check_types(keys, text, keyboard)
   expect keyboard.keystrokes(text) == keys and keyboard.keystrokes_lossy(text) == keys
   expect normalize(start + "Vịêt", keyboard.convention, standard_tables) == text
   expect standard_tables.split(start) is none and standard_tables.split(text) is none
@@ -52,7 +45,7 @@ fn answers(steps: [Step], keycap_end: Str, keyboard: Keyboard) -> List<Text> {
     }
 
     text.add(keys)
-    seen.push(keys.char_list().map(key => composer.press(key)).join(""))
+    seen.push(press_all(edit composer, keys))
     seen.push(composer.preview())
   }
 

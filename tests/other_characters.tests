@@ -1,11 +1,10 @@
 // Only Vietnamese letters are composed, and all else comes back code point for code point. These
-// tests have their own list of those letters, and build their texts a character at a time.
+// tests have their own list of those letters, and build their texts a character at a time. They use
+// VNI, which can type any word of one character, where Telex takes "w" for ư.
 
 import unicode
-import viettone { Keyboard, Tables, normalize, standard_tables, vni }
-
-// VNI can type any word of one character, where Telex takes "w" for ư.
-const vni_keyboard = Keyboard { scheme: vni, convention: :modern }
+import viettone { Keyboard, Tables, normalize, standard_tables }
+import ./helpers { vni_keyboard }
 
 const lower_case = "abcdefghijklmnopqrstuvwxyzăâđêôơư"
   + "áàảãạắằẳẵặấầẩẫậéèẻẽẹếềểễệíìỉĩịóòỏõọốồổỗộớờởỡợúùủũụứừửữựýỳỷỹỵ"

@@ -2,6 +2,7 @@
 // refuse, and refuse most that they allow, so no call can use the wrong ones unnoticed.
 
 import viettone { Composer, Convention, Ending, Keyboard, Onset, Tables, Untypable, Vowels, telex }
+import ./helpers { press_all }
 
 const tables: Tables = Tables.new(
   [Onset { letters: "kr" }, Onset { letters: "h" }],
@@ -32,7 +33,7 @@ const cases: List<(Text, Text)> = [
 
 fn after_typing(keys: Str) -> Composer {
   var composer = Composer.new(keyboard)
-  for key in keys.chars { expect composer.press(key) == "" }
+  expect press_all(edit composer, keys) == ""
   composer
 }
 
@@ -76,7 +77,7 @@ test "a preview shows a valid word as it would be finished" {
   both = Tables.new([Onset { letters: "h" }], vowels, endings)
 
   var composer = Composer.new(Keyboard { ..keyboard, tables: both })
-  for key in "huown".chars { _ = composer.press(key) }
+  _ = press_all(edit composer, "huown")
   expect composer.preview() == "huơn"
   _ = composer.press('g')
   expect composer.preview() == "hương"

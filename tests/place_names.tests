@@ -1,23 +1,16 @@
-import viettone { Composer, Keyboard, Parts, standard_tables, telex, vni }
-
-const keyboard = Keyboard { scheme: telex, convention: :traditional }
+import viettone { Parts, standard_tables, telex, vni }
+import ./helpers { check_types, telex_keyboard, traditional }
 
 test "a final k may have no tone mark, but follows only đă and lă" {
   keys = "DDawk Noong, DDawks Lawks, lawk DDawkf Tawk bawc"
   text = "Đăk Nông, Đắk Lắk, lăk DDawkf Tawk bawc"
-  expect keyboard.compose(keys) == text
-
-  var composer = Composer.new(keyboard), typed = ""
-  for key in keys.chars { typed.add(composer.press(key)) }
-  expect typed + composer.finish() == text
-
-  expect Keyboard { ..keyboard, scheme: vni }.compose("D9a8k La8k") == "Đăk Lăk"
+  check_types(keys, text, telex_keyboard)
+  expect traditional(vni).compose("D9a8k La8k") == "Đăk Lăk"
 }
 
 test "Đăk and Lăk are syllables, with the usual keys" {
   scheme = each(telex, telex.with_escape('\\'))
-  expect Keyboard { ..keyboard, scheme }.keystrokes("Đăk Nông, Đăk Lăk")
-    == "Ddawk Noong, Ddawk Lawk"
+  expect traditional(scheme).keystrokes("Đăk Nông, Đăk Lăk") == "Ddawk Noong, Ddawk Lawk"
   expect standard_tables.split("Đăk")
     == Parts { onset: "Đ", vowels: "ă", ending: "k", tone: :level }
 }
@@ -37,7 +30,7 @@ const provinces = """
   """
 
 test "an ASCII keyboard can type each province's name, with no escape key" {
-  typist = Keyboard { ..keyboard, scheme: each(telex, vni) }
+  typist = traditional(each(telex, vni))
   for name in provinces.split(',') {
     keys = typist.keystrokes(name)
     expect keys.is_ascii() and typist.compose(keys) == name

@@ -1,7 +1,8 @@
 // The model in every_syllable.tests could be edited to match a mistake in the tables. These words
 // come from the language itself. They cover each onset, and each rhyme that has a familiar word.
 
-import viettone { Keyboard, standard_tables, telex, vni }
+import viettone { standard_tables, telex, vni }
+import ./helpers { traditional }
 
 const by_rhyme = """
   nhà mẹ về đi kỹ cho cô chợ ngủ chữ hòa khỏe thuế thuở thủy mía của mưa khuya
@@ -26,7 +27,7 @@ const by_onset = """
   """
 
 test "a real word is valid, and can be typed" {
-  keyboard = Keyboard { scheme: each(telex, vni), convention: :traditional }
+  keyboard = traditional(each(telex, vni))
   for word in "{by_rhyme} {by_onset}".words() {
     expect standard_tables.split(word) is not none
 

@@ -3,6 +3,7 @@
 
 import unicode
 import viettone { Composer, Keyboard, Untypable, normalize, standard_tables, telex }
+import ./helpers { check_types, press_all }
 
 const keyboard = Keyboard { scheme: telex, convention: :modern }
 
@@ -40,12 +41,7 @@ fn Sample.add(edit self, word: Word, gap: Str) {
 }
 
 fn check_every_call(text: Sample) {
-  expect keyboard.compose(text.keys) == text.modern
-
-  var composer = Composer.new(keyboard), typed = ""
-  for key in text.keys.chars { typed.add(composer.press(key)) }
-  expect typed + composer.finish() == text.modern
-
+  check_types(text.keys, text.modern, keyboard)
   for written in [text.modern, text.traditional, text.decomposed] {
     expect normalize(written, :modern, standard_tables) == text.modern
     expect normalize(written, :traditional, standard_tables) == text.traditional
@@ -116,8 +112,8 @@ test "keys that aren't converted aren't composed either" {
   keys = "cafe\u{301} ho\u{300}a"
   expect keyboard.compose(keys) == keys
 
-  var composer = Composer.new(keyboard), typed = ""
-  for key in keys.chars { typed.add(composer.press(key)) }
+  var composer = Composer.new(keyboard)
+  typed = press_all(edit composer, keys)
   expect typed + composer.preview() == keys and typed + composer.finish() == keys
 }
 
