@@ -2,6 +2,7 @@
 // the reason. This is a script because a test's clock is simulated.
 
 import viettone { Keyboard, Scheme, telex }
+import ../tests/schemes { digit_tones }
 
 const repeats = 10_000
 
@@ -13,7 +14,7 @@ type Call = strict | lossy | escaping
 // No key takes a tone off, so with "nghifng" listed, nghiêng has no keys. The u of ưu
 // would take the horn back, and the first key for đ has no capital.
 const awkward: Scheme = Scheme.new(
-  tones: [('1', :acute), ('2', :grave), ('3', :hook), ('4', :tilde), ('5', :dot)],
+  tones: digit_tones,
   shapes: [('6', 'â'), ('6', 'ô'), ('7', 'ơ'), ('u', 'ư'), ('8', 'ă')],
   shortcuts: [('f', 'ê'), ('9', 'đ'), ('z', 'đ')],
 ) catch e {

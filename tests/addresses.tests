@@ -1,6 +1,7 @@
 import random
-import viettone { Convention, Keyboard, Scheme, Untypable, normalize, standard_tables, vni }
+import viettone { Convention, Keyboard, Untypable, normalize, standard_tables, vni }
 import ./helpers { check_keys, listing, telex_keyboard, traditional, with_escape }
+import ./schemes { f_shortcut_scheme }
 
 fn normalized(text: Str, convention: Convention = :traditional) -> Text {
   normalize(text, convention, standard_tables)
@@ -62,13 +63,7 @@ test "a word of an address is cut as any other is" {
 
 test "a word of an address is its own keys if it has no others, and typing leaves it" {
   // The usual keys of mê are listed, and with no key to take a mark off it has no others.
-  scheme = Scheme.new(
-    tones: [('1', :acute), ('2', :grave), ('3', :hook), ('4', :tilde), ('5', :dot)],
-    shapes: [('6', 'â'), ('6', 'ô'), ('7', 'ơ'), ('7', 'ư'), ('8', 'ă'), ('9', 'đ')],
-    shortcuts: [('f', 'ê')],
-  )
-
-  keyboard = listing(["mf"], scheme)
+  keyboard = listing(["mf"], f_shortcut_scheme())
   check_keys("://mê/mế", "://mê/mf1", each(keyboard, with_escape(keyboard)))
   expect keyboard.keystrokes("://mê mê") fails Untypable { word: "mê" }
 }

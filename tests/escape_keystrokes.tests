@@ -1,5 +1,6 @@
 import viettone { Ending, Keyboard, Onset, Scheme, Tables, Vowels, vni }
 import ./helpers { check_keys, traditional, with_escape }
+import ./schemes { digit_shapes, digit_tones }
 
 test "words that need no escape have their usual keys" {
   check_keys("", "")
@@ -28,17 +29,15 @@ test "keeping may start and stop straight after a keycap" {
 }
 
 // A digit has no capital, so this can't type Ă, and has to search for the key of Đ.
-fn shortcut_scheme() -> Scheme {
-  Scheme.new(
-    tones: [('1', :acute), ('2', :grave), ('3', :hook), ('4', :tilde), ('5', :dot)],
-    shapes: [('6', 'â'), ('6', 'ê'), ('6', 'ô'), ('7', 'ơ'), ('7', 'ư')],
-    shortcuts: [('8', 'ă'), ('9', 'đ'), ('z', 'đ')],
-  )
+fn digit_shortcut_keyboard() -> Keyboard {
+  shapes = digit_shapes.filter(pair => pair.1 is not 'ă' | 'đ')
+  scheme = Scheme.new(digit_tones, shapes, shortcuts: [('8', 'ă'), ('9', 'đ'), ('z', 'đ')])
+  with_escape(traditional(scheme))
 }
 
 test "a kept word is normalized" {
   check_keys("ho\u{301}a\u{300}n", `\hóàn`)
-  check_keys("HÒĂNG", `\HOẰNG`, with_escape(traditional(shortcut_scheme())))
+  check_keys("HÒĂNG", `\HOẰNG`, digit_shortcut_keyboard())
 }
 
 test "an accented word that's no syllable is cut into pieces" {
@@ -47,7 +46,7 @@ test "an accented word that's no syllable is cut into pieces" {
   check_keys("Krông Păk, ĐăkNông", `Kr\oong P\aw\k, Ddawk\Noong`)
   check_keys("café lôgíc", `ca\f\es loo\gics`)
   check_keys("cafe\u{301} test/Krông", `ca\f\es \test/\Kr\oong`)
-  check_keys("ĐH 100đ", `Z\H 100\9`, with_escape(traditional(shortcut_scheme())))
+  check_keys("ĐH 100đ", `Z\H 100\9`, digit_shortcut_keyboard())
 }
 
 test "each piece's keys type just that piece" {
@@ -69,7 +68,7 @@ test "a piece with keys for marks ends where they last typed no syllable" {
 test "a word that no pieces type is its own keys, or is kept" {
   check_keys("wé hòat Zoé日 é\u{332}x", "wé hòat Zoé日 é\u{332}x")
   check_keys("hóàn hòas", `\hóàn hoaf\s`)
-  check_keys("ĂĂ", "ĂĂ", with_escape(traditional(shortcut_scheme())))
+  check_keys("ĂĂ", "ĂĂ", digit_shortcut_keyboard())
 }
 
 test "a lone đ isn't cut if an escape character follows it" {

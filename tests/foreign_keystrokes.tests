@@ -1,5 +1,6 @@
 import viettone { Scheme, Untypable, vni }
 import ./helpers { check_keys, listing, with_escape }
+import ./schemes { digit_tones, f_shortcut_scheme }
 
 test "a listed word is its own keystrokes" {
   keyboard = each(listing(), with_escape(listing()))
@@ -59,17 +60,8 @@ test "a syllable's keys may begin with a listed word" {
   check_keys("lít", "lifst", listing(["lits", "list", "lif", "lifs"]))
 }
 
-// No key takes a mark off, so ê has just one way to be typed.
-fn shortcut_scheme() -> Scheme {
-  Scheme.new(
-    tones: [('1', :acute), ('2', :grave), ('3', :hook), ('4', :tilde), ('5', :dot)],
-    shapes: [('6', 'â'), ('6', 'ô'), ('7', 'ơ'), ('7', 'ư'), ('8', 'ă'), ('9', 'đ')],
-    shortcuts: [('f', 'ê')],
-  )
-}
-
 test "a syllable whose only keys are listed is untypable, or is kept" {
-  keyboard = listing(["mf"], shortcut_scheme())
+  keyboard = listing(["mf"], f_shortcut_scheme())
   expect keyboard.keystrokes("mê") fails Untypable { word: "mê" }
   expect keyboard.keystrokes_lossy("mê mế") == "mê mf1"
   check_keys("mê mế", `\mê mf1`, with_escape(keyboard))
@@ -77,12 +69,8 @@ test "a syllable whose only keys are listed is untypable, or is kept" {
 
 test "a syllable's keys as a word don't stand in for its keys as a piece, or the other way" {
   // The second u of cứu would take the horn back, so it needs a search with or without the list.
-  scheme = Scheme.new(
-    tones: [('1', :acute), ('2', :grave), ('3', :hook), ('4', :tilde), ('5', :dot)],
-    shapes: [('6', 'â'), ('6', 'ê'), ('6', 'ô'), ('7', 'ơ'), ('u', 'ư'), ('8', 'ă'), ('9', 'đ')],
-  )
-
-  keyboard = with_escape(listing(["cuuuu1"], scheme))
+  shapes = [('6', 'â'), ('6', 'ê'), ('6', 'ô'), ('7', 'ơ'), ('u', 'ư'), ('8', 'ă'), ('9', 'đ')]
+  keyboard = with_escape(listing(["cuuuu1"], Scheme.new(digit_tones, shapes)))
   check_keys("cứu cứux cứu", `cuuu1u cuuuu1\x cuuu1u`, keyboard)
   check_keys("cứux cứu", `cuuuu1\x cuuu1u`, keyboard)
 }

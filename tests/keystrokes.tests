@@ -3,6 +3,7 @@ import unicode
 import viettone { Convention, Ending, Keyboard, Scheme, Tables, Tone, Untypable, Vowels, normalize }
 import viettone { standard_endings, standard_onsets, standard_vowels, telex, vni }
 import ./helpers { telex_keyboard, vni_keyboard }
+import ./schemes { digit_shapes, digit_tones }
 
 expect telex_keyboard.keystrokes("Tiếng Việt, được chứ?") == "Tieengs Vieetj, dduwowcj chuws?"
 expect vni_keyboard.keystrokes("Tiếng Việt, được chứ?") == "Tie6ng1 Vie6t5, d9u7o7c5 chu71?"
@@ -42,7 +43,7 @@ test "a letter with only a shortcut is typed by it" {
 
 test "the first key that's listed for a mark is given" {
   scheme = Scheme.new(
-    tones: [('j', :acute), ('1', :acute), ('2', :grave), ('3', :hook), ('4', :tilde), ('5', :dot)],
+    tones: [('j', Tone.acute)] + digit_tones,
     shapes: [('f', 'ê'), ('6', 'ê'), ('6', 'â'), ('6', 'ô'), ('7', 'ơ'), ('7', 'ư'), ('8', 'ă')],
     shortcuts: [('z', 'đ'), ('9', 'đ'), ('w', 'ê')],
   )
@@ -51,24 +52,6 @@ test "the first key that's listed for a mark is given" {
   expect keyboard.keystrokes("đến Đến ĐẾN đẾN") == "zefnj Zefnj ZEFNJ zEfNj"
   expect keyboard.compose("9e6n1 9wn1") == "đến đến"
 }
-
-const digit_tones: List<(Char, Tone)> = [
-  ('1', :acute),
-  ('2', :grave),
-  ('3', :hook),
-  ('4', :tilde),
-  ('5', :dot),
-]
-
-const digit_shapes: List<(Char, Char)> = [
-  ('6', 'â'),
-  ('6', 'ê'),
-  ('6', 'ô'),
-  ('7', 'ơ'),
-  ('7', 'ư'),
-  ('8', 'ă'),
-  ('9', 'đ'),
-]
 
 test "a capital is typed by a later shortcut if the first is a digit" {
   shapes = digit_shapes.filter(pair => pair.1 != 'đ')
