@@ -1,5 +1,6 @@
-// Checks the escape key and the list of foreign words against a plain model of their rules. The
-// model types on a keyboard that has neither, and finds the pieces of a word by trying them all.
+// Checks typing, previews and keystrokes against a plain model of the rules for the escape key, the
+// list of foreign words and addresses. The model types on a keyboard with no escape key or list,
+// and finds the pieces of a word by trying them all.
 
 import random
 import unicode
