@@ -1,12 +1,11 @@
 // Finds the keys that type one whole word, or one piece of a cut word.
 
-import ./foreign_words { ForeignWords, no_words }
+import ./foreign_words { no_words }
 import ./keyboard { Keyboard }
 import ./keys_for_syllable
 import ./letters { Letter }
 import ./normalizing { normalize_word }
 import ./syllable { Syllable }
-import ./tables { Tables }
 import ./typing_cut_words { compose_piece, d_tables }
 
 // A search for a syllable's keys takes as long as a hundred words, so a finder remembers each one.
@@ -30,7 +29,7 @@ type Role = word | piece | lone_d
 pub fn KeyFinder.new(keyboard: Keyboard) -> KeyFinder { KeyFinder { keyboard, searches: Map() } }
 
 // A word's goal is what it has to come back as: the word as normalized, or in an address as given.
-// It has keys that type that goal, or else there's just the goal, for an escape to keep.
+// typed_by holds keys that type the goal, and untypable holds the goal, for an escape to keep.
 pub type WordKeys = typed_by(List<Char>) | untypable(List<Char>)
 
 pub fn KeyFinder.word_keys(edit self, word: [Char], is_in_address: Bool) -> WordKeys {
@@ -83,25 +82,27 @@ pub fn KeyFinder.piece_keys(edit self, piece: [Char]) -> List<Char>? {
     copy piece
   }
 
+  // A syllable's keys won't do if the piece has its mark elsewhere, nor any that a piece takes for
+  // đ.
   if are_ascii(keys) and compose_piece(keys, @keyboard, :finished) == piece { keys } else { none }
 }
 
 pub fn are_ascii(chars: [Char]) -> Bool { chars.all(c => c <= '\u{7f}') }
 
 // A user's scheme and tables can clash in many ways, so keys are tried before they're returned.
-fn KeyFinder.syllable_keys(edit self, goal: Syllable, role: Role) -> List<Char>? {
+fn KeyFinder.syllable_keys(edit self, wanted: Syllable, role: Role) -> List<Char>? {
   claim if result is some(keys) {
-    role.types(keys, @keyboard) == goal.write(@keyboard.convention)
+    role.types(keys, @keyboard) == wanted.write(@keyboard.convention)
   }
 
   keyboard = @keyboard
   tables = if role == :lone_d { d_tables } else { keyboard.tables }
   listed = if role == :word { keyboard.scheme.foreign_words() } else { no_words }
-  written = goal.write(keyboard.convention)
-  usual = keys_for_syllable.usual_keys(goal, keyboard.scheme, tables)
+  written = wanted.write(keyboard.convention)
+  usual = keys_for_syllable.usual_keys(wanted, keyboard.scheme, tables)
   if role.types(usual, keyboard) == written { return usual }
-  @searches.get_or_insert_by((copy goal, role), () => {
-    keys_for_syllable.other_keys(goal, keyboard.scheme, tables, listed)
+  @searches.get_or_insert_by((copy wanted, role), () => {
+    keys_for_syllable.other_keys(wanted, keyboard.scheme, tables, listed)
       .first_where(keys => role.types(keys, keyboard) == written)
   })
 }
