@@ -53,8 +53,8 @@ These are the rules that neither SPEC.md nor README.md gives. The escape key her
   A shape is tried on the last letter first, so "hoawc" is hoặc and "muaw" is mưa.
 - One horn does for both letters of ươ when more letters follow: "thuowng" is thương, and "thuowr"
   is thuở. The horn isn't shared if the tables then refuse the word.
-- In Telex, a w with nothing to change types ư. So without an escape, Telex can't accent a syllable such
-  as "wê", even if the tables allow it.
+- In Telex, a w with nothing to change types ư, and doubling it doesn't undo that. So without an escape,
+  Telex can't accent a syllable such as "wê", even if the tables allow it.
 - A key that already has accents types its letter and its tone, so "hòan" is typed as hoàn.
 
 ### Typing escapes
@@ -91,9 +91,9 @@ These are the rules that neither SPEC.md nor README.md gives. The escape key her
 
 ### Keystrokes with an escape key
 - Each escape character in my text is doubled. Addresses are found in the text as I gave it, before that.
-- An accented word that's no syllable is cut into pieces with ASCII keys, if that types it where it
-  stands. Each piece's keys type just that piece, and a syllable has its usual keys. The first piece
-  is the longest that lets the rest be typed, then the second, and so on.
+- An accented word that's no syllable is cut into pieces with ASCII keys, rather than being its own keys,
+  if that types it where it stands. Each piece's keys type just that piece, and a syllable has its usual
+  keys. The first piece is the longest that lets the rest be typed, then the second, and so on.
 - Only a lone đ or Đ ends in an escape. Before an escape character it can't, so it's its own key.
 - Any other word that would be untypable is kept, as normalized, or in an address as given.
 - Keeping starts only just before a word that needs it, and is stopped only just before a word whose
